@@ -64,12 +64,12 @@ pub data Disc { looks: Looks, qualities: Qualities }
 
 // Every box has two discs from each of these molds. They run from a putter to a heavy driver.
 const molds = [
-  Qualities { cruise: 13.0, drag: 0.0200, stall: 11.0, turn: 0.16, fade: -0.30 },
+  Qualities { cruise: 13.0, drag: 0.0200, stall: 11.0, turn: 0.14, fade: -0.45 },
   Qualities { cruise: 18.0, drag: 0.0185, stall: 13.0, turn: 0.22, fade: -0.85 },
   Qualities { cruise: 15.0, drag: 0.0150, stall: 11.5, turn: 0.18, fade: -0.45 },
-  Qualities { cruise: 14.0, drag: 0.0140, stall: 11.5, turn: 0.42, fade: -0.70 },
+  Qualities { cruise: 14.6, drag: 0.0140, stall: 11.5, turn: 0.37, fade: -1.15 },
   Qualities { cruise: 17.5, drag: 0.0120, stall: 13.0, turn: 0.42, fade: -0.95 },
-  Qualities { cruise: 16.5, drag: 0.0110, stall: 12.5, turn: 0.62, fade: -1.20 },
+  Qualities { cruise: 17.2, drag: 0.0115, stall: 12.5, turn: 0.60, fade: -1.50 },
   Qualities { cruise: 19.5, drag: 0.0095, stall: 14.0, turn: 0.80, fade: -1.50 },
   Qualities { cruise: 22.0, drag: 0.0100, stall: 15.0, turn: 0.60, fade: -1.10 },
 ]
@@ -98,8 +98,8 @@ fn worn(mold: Qualities, is_warped: Bool, edit rng: Rng) -> Qualities {
     cruise: mold.cruise * near_one(0.04, edit rng),
     drag: mold.drag * near_one(0.06, edit rng),
     stall: mold.stall * near_one(0.05, edit rng),
-    turn: side * mold.turn * near_one(0.2, edit rng),
-    fade: side * mold.fade * near_one(0.2, edit rng),
+    turn: side * mold.turn * near_one(0.15, edit rng),
+    fade: side * mold.fade * near_one(0.15, edit rng),
   }
 }
 

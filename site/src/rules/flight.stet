@@ -1,0 +1,28 @@
+// One entry in the notebook: a throw, and the path that it took.
+import ./disc { DiscId, Qualities }
+import ./geometry { Spot }
+import ./hole { Hole }
+import ./physics { Frame, Release, fly, launch_heading }
+
+pub type Flight {
+  pub readonly disc: DiscId,
+  pub readonly release: Release,
+  pub readonly heading: F64,
+  pub readonly path: List<Frame>,
+}
+  claim @path.size > 0
+
+pub fn Flight.new(
+  disc: DiscId,
+  qualities: Qualities,
+  hole: Hole,
+  from: Spot,
+  release: Release,
+) -> Flight {
+  heading = launch_heading(hole, from, release.aim)
+  Flight { disc, release, heading, path: fly(qualities, hole, from, release) }
+}
+
+pub fn Flight.start(self) -> Spot { @path[0].spot }
+pub fn Flight.end(self) -> Frame { @path[@path.size - 1] }
+pub fn Flight.track(self) -> List<Spot> { @path.map(frame => frame.spot) }

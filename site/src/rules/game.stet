@@ -1,0 +1,150 @@
+// The game, and the two moves that change it: a throw and a trade. One round follows another, with
+// the same box, bag and notebook.
+import random
+import ./disc { Disc, DiscId, Looks, disc_count, fill_box }
+import ./flight { Flight }
+import ./geometry { Spot }
+import ./hole { Hole, tee }
+import ./physics { Release }
+import ./water { ground_crossed, is_last_dry, is_wet, last_dry }
+
+const offer_count = 3
+
+pub type Refusal = trade_is_due | no_trade_is_due | not_in_bag | not_on_offer
+
+pub type Game {
+  pub readonly seed: Int,
+  // This is private, so that nothing outside can show a disc's qualities.
+  discs: List<Disc>,
+  pub readonly bag: List<DiscId> = [0, 1, 2],
+  // The discs to trade for. There are none until the hole is finished.
+  pub readonly offers: List<DiscId> = [],
+  pub readonly notebook: List<Flight> = [],
+  pub readonly hole_index: Size = 0,
+  pub readonly hole: Hole,
+  pub readonly lie: Spot = tee,
+  pub readonly strokes: Int = 0,
+  pub readonly scores: List<Int> = [],
+}
+  // The bag always holds exactly three discs, and none of them is on offer as well.
+  claim @bag.size == 3 and @bag[0] != @bag[1] and @bag[0] != @bag[2] and @bag[1] != @bag[2]
+  claim every offer in @offers { not @bag.has(offer) }
+  // Nobody is ever left to throw from the water.
+  claim not is_wet(@hole.pools, @lie)
+  // No hole is skipped, or scored twice.
+  claim @scores.size == @hole_index + (if @offers.is_empty() { 0 } else { 1 })
+  // A disc's hidden qualities never change.
+  claim every method { identical(@discs, old @discs) }
+  // The notebook only changes by gaining a flight that has just happened, and has cost a stroke.
+  claim every method {
+    identical(@notebook, old @notebook) or notes_a_throw(old self, self)
+  }
+
+spec fn notes_a_throw(before: Game, after: Game) -> Bool {
+  flight = after.notebook.last() else return false
+  qualities = before.discs[flight.disc].qualities
+  identical(after.notebook, before.notebook + [flight])
+    and identical(flight, Flight(flight.disc, qualities, before.hole, before.lie, flight.release))
+    and before.bag.has(flight.disc)
+    and after.strokes > before.strokes
+}
+
+pub fn Game.new(seed: Int) -> Game {
+  claim result.notebook.is_empty()
+
+  var rng = random.new(seed)
+  Game { seed, discs: fill_box(edit rng), hole: Hole(seed, 0) }
+}
+
+pub fn Game.looks(self, disc: DiscId) -> Looks { @discs[disc].looks }
+pub fn Game.is_trade_due(self) -> Bool { not @offers.is_empty() }
+
+spec fn Game.last_flight(self) -> Flight { @notebook[@notebook.size - 1] }
+
+pub fn Game.throw(edit self, disc: DiscId, release: Release) {
+  claim succeeds == (not old @is_trade_due() and old @bag.has(disc))
+  claim if fails { identical(self, old self) }
+  claim @bag == old @bag and @hole_index == old @hole_index and identical(@hole, old @hole)
+  claim if succeeds {
+    notes_a_throw(old self, self)
+      and @last_flight().disc == disc
+      and @last_flight().release == release
+  }
+
+  // After a throw into water, play resumes from the last dry point crossed, with one penalty
+  // stroke.
+  claim if succeeds and is_wet(@hole.pools, @last_flight().end().spot) {
+    @strokes == old @strokes + 2
+      and is_last_dry(@hole.pools, ground_crossed(old @lie, @last_flight().track()), @lie)
+  }
+
+  claim if succeeds and not is_wet(@hole.pools, @last_flight().end().spot) {
+    @strokes == old @strokes + 1 and @lie == @last_flight().end().spot
+  }
+
+  claim if succeeds { @is_trade_due() == (@last_flight().end().touch == :basket) }
+  claim if succeeds and @is_trade_due() {
+    @scores == old @scores + [@strokes]
+  } else {
+    @scores == old @scores
+  }
+
+  if @is_trade_due() { fail Refusal.trade_is_due }
+  if not @bag.has(disc) { fail Refusal.not_in_bag }
+
+  flight = Flight(disc, @discs[disc].qualities, @hole, @lie, release)
+  if is_wet(@hole.pools, flight.end().spot) {
+    @lie = last_dry(@hole.pools, ground_crossed(@lie, flight.track()))
+    @strokes += 2
+  } else {
+    @lie = flight.end().spot
+    @strokes += 1
+  }
+
+  if flight.end().touch == :basket {
+    @scores.push(@strokes)
+    @offers = rummage(@seed, @hole_index, @bag)
+  }
+
+  @notebook.push(flight)
+}
+
+// Trading is the only way to the next tee.
+pub fn Game.trade(edit self, given: DiscId, taken: DiscId) {
+  claim succeeds == (old @bag.has(given) and old @offers.has(taken))
+  claim if fails { identical(self, old self) }
+  claim if succeeds {
+    @bag == (old @bag).map(disc => if disc == given { taken } else { disc })
+  }
+
+  claim if succeeds {
+    @hole_index == old @hole_index + 1 and @lie == tee and @strokes == 0
+  }
+
+  claim @scores == old @scores
+
+  if not @is_trade_due() { fail Refusal.no_trade_is_due }
+  if not @offers.has(taken) { fail Refusal.not_on_offer }
+  pocket = @bag.find(given) else fail Refusal.not_in_bag
+
+  @bag[pocket] = taken
+  @offers = []
+  @hole_index += 1
+  @hole = Hole(@seed, @hole_index)
+  @lie = tee
+  @strokes = 0
+}
+
+// Any disc that isn't in the bag may turn up, including one that was traded away.
+fn rummage(seed: Int, hole_index: Size, bag: [DiscId]) -> List<DiscId> {
+  claim result.size == offer_count and every disc in result { not bag.has(disc) }
+
+  var rng = random.stream(~seed, hole_index)
+  var found = List<DiscId>()
+  while found.size < offer_count {
+    disc: DiscId = rng.below(disc_count)
+    if not bag.has(disc) and not found.has(disc) { found.push(disc) }
+  }
+
+  found
+}
