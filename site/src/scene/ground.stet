@@ -56,7 +56,7 @@ fn paint_shadows(brush: Brush, hole: Hole) {
   for tree in hole.trees {
     center = tree.place + at(0.5, -1.0)
     if brush.lens.depth(center) > 90.0 or not brush.lens.sees(center, 6.0) { continue }
-    brush.fill("#12352b30", () => brush.add_circle(center, tree.crown_radius(), sides: 20))
+    brush.fill("#12352b30", () => brush.add_circle(center, tree.crown_radius(), sides: 28))
   }
 }
 

@@ -1,0 +1,31 @@
+// What's written over the canvas.
+import ../rules/hole { hole_number }
+import ../rules/words { commentary, meters_to_go }
+import ../session
+
+pub view HoleSign() {
+  <header class="sign">
+    <h2>
+      <span class="numeral">
+        <span class="sr-only">"Hole "</span>"{hole_number(session.game.hole_index)}"
+      </span>
+      " {session.game.hole.name}"
+    </h2>
+    <dl>
+      <div><dt>"Par"</dt><dd>"{session.game.hole.par}"</dd></div>
+      <div><dt>"Strokes"</dt><dd>"{session.game.strokes}"</dd></div>
+      <div><dt>"To go"</dt><dd>"{meters_to_go(session.game)} m"</dd></div>
+    </dl>
+  </header>
+}
+
+pub view Caption() {
+  <div class="caption">
+    <p role="status">
+      if session.can_throw { {commentary(session.game)} }
+    </p>
+    if session.is_flying {
+      <button on.click={session.finish_flight()}>"Skip ahead"</button>
+    }
+  </div>
+}

@@ -1,0 +1,64 @@
+// The canvas, and the loop that keeps it moving.
+import browser
+import ../rules/hole { Hole, hole_number }
+import ../rules/physics { launch_heading }
+import ../scene/brush { Brush, Pen }
+import ../scene/camera { Camera, Lens }
+import ../scene/light { light_on }
+import ../scene/playback { Playback }
+import ../scene/player { Stance }
+import ../scene/scene { Scene }
+import ../session
+
+pub view Stage() {
+  <canvas role="img" aria-label="The view down the hole" on.mount={await animate(element)}></canvas>
+}
+
+fn animate(canvas: HTMLCanvasElement) {
+  pen = canvas.get_context("2d") else return
+  var camera = scene_on(session.game.hole).best_camera()
+  var last_frame = await Window.next_frame()
+  loop {
+    now = await Window.next_frame()
+
+    // A hidden tab gets no frames, so the gap is limited.
+    seconds = min(now - last_frame, 250.0) / 1000.0
+    last_frame = now
+    session.pass_time(seconds)
+
+    scene = scene_on(session.game.hole)
+    camera = camera.moved_toward(scene.best_camera(), 1.0 - (-4.5 * seconds).exp())
+    light = light_on(hole_number(session.game.hole_index))
+    scene.paint(Brush { pen, lens: fit_lens(canvas, pen, camera), light, time: now / 1000.0 })
+  }
+}
+
+fn fit_lens(canvas: HTMLCanvasElement, pen: Pen, camera: Camera) -> Lens {
+  (width, height) = (F64(max(canvas.client_width, 1)), F64(max(canvas.client_height, 1)))
+  density = min(window.device_pixel_ratio, 2.0)
+  (columns, rows) =
+    ((width * density).to_int_clamped(1, 8192), (height * density).to_int_clamped(1, 8192))
+  if canvas.width != columns { canvas.width = columns }
+  if canvas.height != rows { canvas.height = rows }
+  pen.set_transform(density, 0, 0, density, 0, 0)
+  Lens(camera, width, height)
+}
+
+fn scene_on(hole: Hole) -> Scene {
+  playback = shown_flight()
+  color: Text = session.game.looks(session.in_hand).plastic.color
+  (lie, heading) = match playback {
+    some(shown) => (shown.flight.start(), shown.flight.heading)
+    none =>
+      (session.game.lie, launch_heading(session.game.hole, session.game.lie, session.release.aim))
+  }
+
+  stance = Stance { place: lie.vector(), heading, release: session.release, color }
+  Scene { hole, stance, playback }
+}
+
+// The throw that finished a hole stays in the picture until the trade.
+fn shown_flight() -> Playback? {
+  if not session.game.is_trade_due() { return session.playback }
+  Playback.finished(try session.game.notebook.last())
+}
