@@ -1,8 +1,7 @@
-import test_tabs { BrowserTab, css, open_tab, wait }
+import test_tabs { css, open_tab, wait }
+import ./helpers { open_game, sign, throw }
 
 with test_tabs
-
-fn sign(tab: BrowserTab) -> List<Text> { tab.texts(css(".sign dd")) }
 
 test "the first hole has sky above and grass below" {
   tab = open_tab("/")
@@ -13,12 +12,43 @@ test "the first hole has sky above and grass below" {
 }
 
 test "a throw counts only once it has landed, and the controls wait for it" {
-  tab = open_tab("/")
-  tab.set_frame_rate(4)
+  tab = open_game([])
   tab.click("Throw")
   wait(1s)
   expect sign(tab) == ["3", "0", "56 m"]
   expect tab.is_disabled("Throw") and tab.is_disabled("Power")
   wait(6s)
   expect sign(tab)[1] == "1" and not tab.is_disabled("Throw")
+}
+
+test "a reload in mid-flight doesn't take the throw back" {
+  tab = open_game([])
+  tab.click("Throw")
+  tab.reload()
+  expect sign(tab) == ["3", "1", "17 m"]
+}
+
+test "two tabs share one game, even when one throws while the other's disc is in the air" {
+  first = open_game([])
+  second = open_tab("/")
+  first.click("Throw")
+  throw(second)
+  expect sign(second)[1] == "2" and sign(first) == sign(second)
+  expect not first.is_visible("Skip ahead")
+}
+
+test "a save that can't be read gives a new game" {
+  tab = open_game([])
+  throw(tab)
+  tab.store(:local, "journal", `{"seed":1,"moves":[{"throw":[99,{"power":500}]}]}`)
+  tab.reload()
+  expect sign(tab) == ["3", "0", "56 m"]
+}
+
+test "play goes on when nothing can be saved" {
+  tab = open_game([])
+  tab.set_storage_full(true)
+  throw(tab)
+  throw(tab)
+  expect sign(tab)[1] == "2"
 }

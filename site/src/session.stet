@@ -1,11 +1,16 @@
 // The state of play, and all that the controls can do to it.
+import storage
 import ./rules/aiming { first_guess }
 import ./rules/disc { DiscId }
 import ./rules/game { Game }
+import ./rules/journal { Journal, Move, play }
 import ./rules/physics { Release }
 import ./scene/playback { Playback }
 
-pub var game = Game(1)
+live saved = storage.slot("journal", Journal { seed: 0 }, on.outside_change: resume())
+
+var history = @saved.found else new_journal()
+pub var game = Game(@history.seed)
 pub var in_hand: DiscId = @game.bag[0]
 pub var release = guess_for(@game)
 
@@ -15,6 +20,32 @@ var outcome: Game? = none
 
 pub live is_flying = @playback is not none
 pub live can_throw = not @is_flying and not @game.is_trade_due()
+
+task open_saved_game {
+  resume()
+
+  // A first visit is saved at once, so that a reload doesn't deal other discs.
+  if @saved.found is none { @saved.set(@history) }
+}
+
+fn new_journal() -> Journal { Journal { seed: Random.below(1_000_000_000) } }
+
+fn resume() {
+  if @saved.found is some(found) { @history = found }
+  @game = @history.replay()
+  (@playback, @outcome) = (none, none)
+  @in_hand = @game.notebook.last_where(flight => @game.bag.has(flight.disc))?.disc else @game.bag[0]
+  @release = guess_for(@game)
+}
+
+// A move is saved before it's shown, so that a reload can't take back a bad throw.
+fn game_after(move: Move) -> Game? {
+  var after = copy @game
+  play(edit after, move) catch _ { return none }
+  @history.moves.push(move)
+  @saved.set(@history)
+  after
+}
 
 fn guess_for(current: Game) -> Release { first_guess(current.hole.to_basket(current.lie).length()) }
 
@@ -30,8 +61,7 @@ pub fn set_release(aim: Int? = none, power: Int? = none, tilt: Int? = none) {
 
 pub fn throw() {
   if not @can_throw { return }
-  var after = copy @game
-  after.throw(@in_hand, @release) catch _ { panic("the disc in hand isn't in the bag") }
+  after = game_after(:throw(@in_hand, @release)) else return
   @playback = after.notebook.last().map(flight => Playback { flight })
   @outcome = after
 }
