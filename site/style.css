@@ -20,7 +20,7 @@ h1, h2, h3 { font-family: var(--font-heading); }
 
 .game {
   display: grid;
-  grid-template: "course notebook" minmax(16rem, 1fr) "controls notebook" auto / minmax(0, 1fr) auto;
+  grid-template: "course notebook" minmax(16rem, 1fr) "controls notebook" auto / minmax(0, 1fr) 23rem;
   height: 100dvh;
   outline: none;
 }
@@ -32,6 +32,19 @@ h1, h2, h3 { font-family: var(--font-heading); }
   background: #7cb04f;
   user-select: none;
 }
+
+.notebook {
+  grid-area: notebook;
+  display: grid;
+  align-content: start;
+  gap: 0.7rem;
+  padding: 1rem 1.2rem;
+  background: var(--paper);
+  overflow-y: auto;
+  box-shadow: inset 0.6rem 0 0.6rem -0.6rem #0005;
+}
+
+h1 { margin: 0; font-size: 1.35rem; font-style: italic; text-align: center; }
 
 @media (max-width: 56rem) {
   .game {

@@ -1,4 +1,5 @@
 import ./views/controls { Controls }
+import ./views/notebook { Bag, OpenPage }
 import ./views/signs { Caption, HoleSign }
 import ./views/stage { Stage }
 
@@ -10,5 +11,10 @@ view Page() {
       <Caption/>
     </section>
     <Controls/>
+    <aside class="notebook">
+      <h1>"Discs from the Lost Box"</h1>
+      <Bag/>
+      <OpenPage/>
+    </aside>
   </main>
 }

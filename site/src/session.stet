@@ -4,7 +4,8 @@ import ./rules/aiming { first_guess }
 import ./rules/disc { DiscId }
 import ./rules/game { Game }
 import ./rules/journal { Journal, Move, play }
-import ./rules/physics { Release }
+import ./rules/notes { flights_of, most_alike, tracing }
+import ./rules/physics { Release, launch_heading }
 import ./scene/playback { Playback }
 
 live saved = storage.slot("journal", Journal { seed: 0 }, on.outside_change: resume())
@@ -20,6 +21,12 @@ var outcome: Game? = none
 
 pub live is_flying = @playback is not none
 pub live can_throw = not @is_flying and not @game.is_trade_due()
+pub live heading = launch_heading(@game.hole, @game.lie, @release.aim)
+
+// The flights of the disc in hand, and the one among them that's most like the coming throw.
+pub live flights = flights_of(@game.notebook, @in_hand)
+pub live traced = if @can_throw { most_alike(@flights, @release) } else { none }
+pub live traced_path = @traced.map(flight => tracing(flight, @game.lie.vector(), @heading)) else []
 
 task open_saved_game {
   resume()
@@ -48,6 +55,10 @@ fn game_after(move: Move) -> Game? {
 }
 
 fn guess_for(current: Game) -> Release { first_guess(current.hole.to_basket(current.lie).length()) }
+
+pub fn pick_up(disc: DiscId) {
+  if @can_throw and @game.bag.has(disc) { @in_hand = disc }
+}
 
 // A setting that's out of range stops at its limit.
 pub fn set_release(aim: Int? = none, power: Int? = none, tilt: Int? = none) {

@@ -1,6 +1,9 @@
 // What the page says about scores and throws.
+import ./flight { Flight }
 import ./game { Game }
 import ./geometry { rounded }
+import ./notes { meters_flown, meters_right_of_aim, obstacle, rolls }
+import ./physics { Release }
 
 table golf_term(over_par: Int) -> Str {
   -3   => "Albatross!"
@@ -19,7 +22,11 @@ pub fn score_name(strokes: Int, par: Int) -> Text {
 // Gives "12° left" or "3 m right", and `middle` for zero.
 pub fn sideways(amount: Int, unit: Str, middle: Str) -> Text {
   if amount == 0 { return middle }
-  "{amount.abs()}{unit} {if amount < 0 { "left" } else { "right" }}"
+  "{amount.abs()}{unit} {side(amount)}"
+}
+
+fn side(amount: Int) -> Str {
+  if amount < 0 { "left" } else { "right" }
 }
 
 pub fn meters_to_go(game: Game) -> Int { rounded(game.hole.to_basket(game.lie).length()) }
@@ -33,13 +40,40 @@ pub fn commentary(game: Game) -> Text {
     return "Splash! One penalty stroke. Play on from the last dry point."
   }
 
-  mishap = flight.path.first_where(frame => frame.touch is :leaves | :trunk | :chains)
-  opening = match mishap?.touch else :air {
+  opening = match obstacle(flight) else :air {
     :leaves => "Caught in the branches."
     :trunk => "Off a trunk!"
     :chains => "Too hard! The chains spat it out."
     else => "A clean flight."
   }
 
-  "{opening} It went {rounded(flight.start().vector().distance_to(flight.end().spot.vector()))} m."
+  "{opening} It went {meters_flown(flight)} m."
+}
+
+pub fn settings_of(release: Release) -> Text {
+  "{release.power}%, {sideways(release.tilt, "°", "flat")}"
+}
+
+pub fn result_of(flight: Flight) -> Text {
+  ending = match (flight.end().touch, obstacle(flight)) {
+    (:basket, _) => "in the basket"
+    (:water, _) => "in the water"
+    (_, some(:chains)) => "off the chains"
+    (_, some(_)) => "hit a tree"
+    else => "ended {sideways(meters_right_of_aim(flight), " m", "on line")}"
+  }
+
+  "{meters_flown(flight)} m, {ending}"
+}
+
+// What one disc's flights have shown of it.
+pub fn summary(flights: [Flight]) -> Text {
+  longest = flights.max_by(meters_flown) else return "Never thrown. Who knows?"
+  shape = match rolls(longest) {
+    none => "It held its line."
+    some((first, last)) if side(first) == side(last) => "It only leaned {side(last)}."
+    some((first, last)) => "It banked {side(first)}, then faded {side(last)}."
+  }
+
+  "Longest: {meters_flown(longest)} m at {longest.release.power}%. {shape}"
 }

@@ -23,6 +23,19 @@ pub fn paint_aim(brush: Brush, stance: Stance) {
   }
 }
 
+// An earlier flight, as a dotted line on the grass with a ring where it stopped.
+pub fn paint_tracing(brush: Brush, path: [Vector], color: Str) {
+  end = path.last() else return
+  for i in 2..path.size by 3 {
+    dot = brush.lens.project(path[i]) else continue
+    size = 1.2 + dot.scale * 0.05
+    brush.oval("#1d2a22a0", dot.x, dot.y, size + 1.0, size * 0.7 + 1.0)
+    brush.oval(color, dot.x, dot.y, size, size * 0.7)
+  }
+
+  brush.stroke(color, 2.0, () => brush.add_circle(end, 0.9))
+}
+
 pub fn paint_player(brush: Brush, stance: Stance, has_thrown: Bool) {
   windup = if has_thrown { -0.3 } else { F64(stance.release.power) / 100.0 }
   brush.stand(stance.place, () => {

@@ -1,6 +1,6 @@
 // The whole picture, painted from the back to the front.
 import browser
-import ../rules/geometry { at }
+import ../rules/geometry { Vector, at }
 import ../rules/hole { Hole }
 import ./basket { paint_basket, paint_pin }
 import ./brush { Brush }
@@ -8,12 +8,12 @@ import ./camera { Camera, Lens }
 import ./flying { paint_bump, paint_disc, paint_trail }
 import ./ground { paint_ground }
 import ./playback { Playback }
-import ./player { Stance, paint_aim, paint_player }
+import ./player { Stance, paint_aim, paint_player, paint_tracing }
 import ./sky { paint_sky }
 import ./trees { paint_tree }
 
 // There's no playback while the player is aiming.
-pub data Scene { hole: read Hole, stance: Stance, playback: Playback? }
+pub data Scene { hole: read Hole, stance: Stance, tracing: List<Vector>, playback: Playback? }
 
 type Figure = tree(index: Int) | basket | player | disc
 
@@ -35,6 +35,7 @@ pub fn Scene.paint(self, brush: Brush) {
   paint_sky(brush)
   paint_ground(brush, @hole)
   if @playback is none { paint_aim(brush, @stance) }
+  paint_tracing(brush, @tracing, @stance.color)
   for figure in @figures_from_back(brush.lens) { @paint_figure(brush, figure) }
 
   // The trail goes over the trees, so that a disc can be followed behind them.

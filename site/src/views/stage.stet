@@ -54,7 +54,7 @@ fn scene_on(hole: Hole) -> Scene {
   }
 
   stance = Stance { place: lie.vector(), heading, release: session.release, color }
-  Scene { hole, stance, playback }
+  Scene { hole, stance, tracing: session.traced_path, playback }
 }
 
 // The throw that finished a hole stays in the picture until the trade.

@@ -1,0 +1,59 @@
+// What can be read from the notebook. It all comes from flights, and none from a disc's qualities.
+import ./disc { DiscId }
+import ./flight { Flight }
+import ./geometry { Vector, rounded }
+import ./physics { Release, Touch }
+
+pub fn flights_of(notebook: [Flight], disc: DiscId) -> List<Flight> {
+  claim result.size == notebook.count(flight => flight.disc == disc)
+  claim every shown in result {
+    shown.disc == disc and any flight in notebook { identical(flight, shown) }
+  }
+
+  notebook.filter(flight => flight.disc == disc)
+}
+
+// The path from above, with the player at the origin and the line of aim along y.
+pub fn sketch(flight: Flight) -> List<Vector> {
+  flight.track().map(spot => (spot.vector() - flight.start().vector()).turned(-flight.heading))
+}
+
+pub fn meters_flown(flight: Flight) -> Int {
+  rounded(flight.start().vector().distance_to(flight.end().spot.vector()))
+}
+
+pub fn meters_right_of_aim(flight: Flight) -> Int {
+  rounded(sketch(flight)[flight.path.size - 1].x)
+}
+
+// The first thing that got in the disc's way.
+pub fn obstacle(flight: Flight) -> Touch? {
+  flight.path.first_where(frame => frame.touch is :leaves | :trunk | :chains)?.touch
+}
+
+// Which way the disc was rolling first and last, before it touched anything. Positive is right.
+pub fn rolls(flight: Flight) -> (Int, Int)? {
+  var changes = List<Int>()
+  for i in 1..flight.path.size {
+    if flight.path[i].touch != :air { break }
+    change = flight.path[i].bank - flight.path[i - 1].bank
+    if change != 0 { changes.push(change) }
+  }
+
+  (try changes.first(), try changes.last())
+}
+
+// The flight that was thrown most like this, if any is close. Of equals, it's the latest.
+// One that hit something is left out, since it says little about a throw from elsewhere.
+pub fn most_alike(flights: [Flight], release: Release) -> Flight? {
+  clean = flights.filter(flight => obstacle(flight) is none)
+  closest = try clean.reversed().min_by(flight => difference(flight.release, release))
+  if difference(closest.release, release) <= 15 { closest } else { none }
+}
+
+fn difference(a: Release, b: Release) -> Int { (a.power - b.power).abs() + (a.tilt - b.tilt).abs() }
+
+// An old flight's path, as if on tracing paper that's laid down at a new place and heading.
+pub fn tracing(flight: Flight, from: Vector, heading: F64) -> List<Vector> {
+  sketch(flight).map(point => from + point.turned(heading))
+}

@@ -1,0 +1,42 @@
+import test_tabs { css }
+import ../helpers { open_game, throw }
+import ../rules/physics { Release }
+
+with test_tabs
+
+test "a flight is noted once it has landed, and only on its own disc's page" {
+  tab = open_game([])
+  expect tab.texts(css(".bag button")) == ["Lemon Rocket", "Cherry Fish", "Lilac Wren"]
+  tab.click("Throw")
+  expect tab.count(css(".sketch")) == 0 and tab.is_disabled("Cherry Fish")
+  tab.click("Skip ahead")
+
+  // It stops at (-18.91, 51.59), and was aimed at (-3, 56). These are worked out from that.
+  expect tab.texts(css(".page li b")) == ["70%, flat"]
+  expect tab.texts(css(".page li span")) == ["55 m, ended 16 m left"]
+  points = tab.attribute(css(".sketch .ink"), "points") else ""
+  expect points.ends_with(" -16.12,-52.53")
+
+  tab.click("Cherry Fish")
+  expect tab.count(css(".sketch")) == 0 and tab.is_visible("Never thrown. Who knows?")
+  throw(tab)
+  expect tab.count(css(".sketch")) == 1
+}
+
+test "picking a throw from the notebook sets its power and tilt, and traces it" {
+  tab = open_game([
+    :throw(0, Release { power: 70 }),
+    :throw(0, Release { power: 35, tilt: 20 }),
+    :throw(0, Release { power: 100 }),
+  ])
+  expect tab.is_visible("Too hard! The chains spat it out. It went 4 m.")
+  tab.type("Aim", "-5")
+  tab.click(css(".page li:nth-child(2) button"))
+  expect tab.texts(css(".dial b")) == ["5° left", "35%", "20° right"]
+  expect tab.is_visible("The dotted line on the grass traces your throw at 35%, 20° right.")
+  expect tab.count(css(".sketch.marked")) == 1
+
+  // The throw that bounced off the chains isn't traced.
+  tab.click(css(".page li:first-child button"))
+  expect tab.value("Power") == "100" and tab.count(css(".sketch.marked")) == 0
+}
