@@ -46,6 +46,10 @@ h1, h2, h3 { font-family: var(--font-heading); }
 
 h1 { margin: 0; font-size: 1.35rem; font-style: italic; text-align: center; }
 
+dialog { background: var(--paper); color: var(--ink); }
+dialog h2 { font-size: 1.5rem; }
+dialog.spread { width: min(74rem, 100vw - 1rem); max-width: none; }
+
 @media (max-width: 56rem) {
   .game {
     grid-template: "course" max(16rem, 100svh - 14rem) "controls" "notebook" / minmax(0, 1fr);

@@ -1,14 +1,16 @@
+import ./session
 import ./views/controls { Controls }
 import ./views/notebook { Bag, OpenPage }
 import ./views/signs { Caption, HoleSign }
 import ./views/stage { Stage }
+import ./views/trade { HoleResult }
 
 view Page() {
-  <main class="game light">
+  <main id="game" tabindex="-1" class="game light">
     <section class="course" aria-label="The course">
-      <Stage/>
+      <Stage key={session.game.hole_index}/>
       <HoleSign/>
-      <Caption/>
+      if session.game.is_trade_due() { <HoleResult/> } else { <Caption/> }
     </section>
     <Controls/>
     <aside class="notebook">

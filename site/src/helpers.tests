@@ -1,6 +1,7 @@
 import json
 import test_tabs { BrowserTab, css, open_blank_tab }
 import ./rules/journal { Journal, Move }
+import ./rules/physics { Release }
 
 // Opens the page on the box with seed 1, after these moves.
 pub fn open_game(moves: List<Move>) -> BrowserTab {
@@ -18,3 +19,9 @@ pub fn throw(tab: BrowserTab) {
   tab.click("Throw")
   tab.click("Skip ahead")
 }
+
+// These leave a putt of two meters on the first hole.
+pub const to_the_green: List<Move> = [
+  :throw(0, Release { power: 70 }),
+  :throw(0, Release { power: 35, tilt: 20 }),
+]

@@ -89,3 +89,9 @@ pub fn finish_flight() {
   @playback = none
   @release = guess_for(@game)
 }
+
+pub fn trade(given: DiscId, taken: DiscId) {
+  @game = game_after(:trade(given, taken)) else return
+  @in_hand = taken
+  @release = guess_for(@game)
+}

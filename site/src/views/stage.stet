@@ -16,7 +16,9 @@ pub view Stage() {
 
 fn animate(canvas: HTMLCanvasElement) {
   pen = canvas.get_context("2d") else return
-  var camera = scene_on(session.game.hole).best_camera()
+
+  // Each hole opens with the camera coming down from above the trees.
+  var camera = Camera { ..scene_on(session.game.hole).best_camera(), setback: 40.0, height: 24.0 }
   var last_frame = await Window.next_frame()
   loop {
     now = await Window.next_frame()

@@ -1,0 +1,46 @@
+.result {
+  position: absolute;
+  bottom: 1rem;
+  left: 50%;
+  display: grid;
+  justify-items: center;
+  gap: 0.4rem;
+  width: min(20rem, 90%);
+  padding: 0.9rem 1.2rem 1.1rem;
+  border-radius: 1rem;
+  background: var(--paper);
+  box-shadow: 0 0.5rem 2rem #0005;
+  text-align: center;
+  translate: -50%;
+}
+
+.result h2 { margin: 0; font-size: 1.8rem; font-style: italic; }
+.result p { margin: 0; }
+
+.sides { display: grid; grid-template-columns: repeat(auto-fit, minmax(min(26rem, 100%), 1fr)); gap: 1rem; }
+fieldset { display: block; min-width: 0; margin: 0; padding: 0.7rem; border: 0; border-radius: 0.9rem; }
+legend { float: left; width: 100%; margin: 0; padding: 0 0.2rem 0.6rem; font-weight: 700; }
+.given { background: #2f5142; }
+.given legend { color: var(--paper); }
+.taken { background: repeating-linear-gradient(#cfa670 0 3.2rem, #b88d58 3.2rem 3.35rem); }
+.cards { clear: both; display: grid; grid-template-columns: repeat(3, minmax(0, 1fr)); gap: 0.55rem; }
+
+label {
+  position: relative;
+  display: block;
+  padding: 0.7rem 0.5rem;
+  border-radius: 0.6rem;
+  background: var(--paper);
+  cursor: pointer;
+  transition: translate 0.15s;
+}
+
+label:hover { translate: 0 -2px; }
+label:has(:checked) { background: #fff0b8; box-shadow: 0 0 0 3px var(--gold); }
+input { position: absolute; top: 0.45rem; left: 0.45rem; }
+
+@media (prefers-reduced-motion: no-preference) {
+  .result { animation: rise 0.35s ease-out; }
+}
+
+@keyframes rise { from { opacity: 0; transform: translateY(1.5rem); } }
