@@ -1,3 +1,4 @@
+import ./keys
 import ./session
 import ./views/controls { Controls }
 import ./views/notebook { Bag, OpenPage }
@@ -6,14 +7,19 @@ import ./views/stage { Stage }
 import ./views/trade { HoleResult }
 
 view Page() {
-  <main id="game" tabindex="-1" class="game light">
+  <main id="game" tabindex="-1" class="game light" on.keydown={keys.press(event)}>
     <section class="course" aria-label="The course">
       <Stage key={session.game.hole_index}/>
       <HoleSign/>
       if session.game.is_trade_due() { <HoleResult/> } else { <Caption/> }
     </section>
     <Controls/>
-    <aside class="notebook">
+    // A click gives the focus back to the game, so that Space goes on throwing.
+    <aside
+      class="notebook"
+      on.keydown={keys.keep_space(event)}
+      on.click={if event.click_count > 0 { Window.focus("game") }}
+    >
       <h1>"Discs from the Lost Box"</h1>
       <Bag/>
       <OpenPage/>

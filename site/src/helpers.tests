@@ -15,6 +15,9 @@ pub fn open_game(moves: List<Move>) -> BrowserTab {
 // The par, the strokes and the distance to go.
 pub fn sign(tab: BrowserTab) -> List<Text> { tab.texts(css(".sign dd")) }
 
+// The aim, the power and the tilt.
+pub fn settings(tab: BrowserTab) -> List<Text> { tab.texts(css(".dial b")) }
+
 pub fn throw(tab: BrowserTab) {
   tab.click("Throw")
   tab.click("Skip ahead")

@@ -33,7 +33,7 @@ pub fn meters_to_go(game: Game) -> Int { rounded(game.hole.to_basket(game.lie).l
 
 // What became of the last throw on this hole.
 pub fn commentary(game: Game) -> Text {
-  flight = game.notebook.last() else return ""
+  flight = game.notebook.last() else return "Drag back from anywhere, and let go to throw."
   if game.strokes == 0 { return "" }
   if flight.end().touch == :basket { return "In the basket!" }
   if flight.end().touch == :water {

@@ -47,6 +47,7 @@ view Dial(name: Str, low: Int, high: Int, level: Int, reading: Str, on.set: Int)
       value={level}
       disabled={not session.can_throw}
       on.input={on.set(value)}
+      on.keydown={if event.key.starts_with("Arrow") { event.stop_propagation() }}
     />
   </div>
 }

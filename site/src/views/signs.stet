@@ -1,7 +1,9 @@
 // What's written over the canvas.
+import ../keys
 import ../rules/hole { hole_number }
 import ../rules/words { commentary, meters_to_go }
 import ../session
+import ../sling
 
 pub view HoleSign() {
   <header class="sign">
@@ -20,9 +22,13 @@ pub view HoleSign() {
 }
 
 pub view Caption() {
-  <div class="caption">
+  <div class="caption" on.keydown={keys.keep_space(event)}>
     <p role="status">
-      if session.can_throw { {commentary(session.game)} }
+      if sling.is_taut {
+        "Let go to throw at {session.release.power}%."
+      } else if session.can_throw {
+        {commentary(session.game)}
+      }
     </p>
     if session.is_flying {
       <button on.click={session.finish_flight()}>"Skip ahead"</button>

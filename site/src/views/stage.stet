@@ -9,9 +9,19 @@ import ../scene/playback { Playback }
 import ../scene/player { Stance }
 import ../scene/scene { Scene }
 import ../session
+import ../sling
 
 pub view Stage() {
-  <canvas role="img" aria-label="The view down the hole" on.mount={await animate(element)}></canvas>
+  <canvas
+    role="img"
+    aria-label="The view down the hole"
+    on.mount={await animate(element)}
+    on.pointerdown={sling.take_hold(event)}
+    on.pointermove={sling.pull(event)}
+    on.pointerup={sling.let_go(event)}
+    on.pointercancel={sling.cancel()}
+    on.contextmenu={sling.cancel()}
+  ></canvas>
 }
 
 fn animate(canvas: HTMLCanvasElement) {
