@@ -1,6 +1,7 @@
 import ./keys
 import ./session
 import ./views/controls { Controls }
+import ./views/map { HoleMap }
 import ./views/notebook { Bag, OpenPage }
 import ./views/signs { Caption, HoleSign }
 import ./views/stage { Stage }
@@ -11,6 +12,7 @@ view Page() {
     <section class="course" aria-label="The course">
       <Stage key={session.game.hole_index}/>
       <HoleSign/>
+      <HoleMap/>
       if session.game.is_trade_due() { <HoleResult/> } else { <Caption/> }
     </section>
     <Controls/>

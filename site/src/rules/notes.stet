@@ -1,6 +1,7 @@
 // What can be read from the notebook. It all comes from flights, and none from a disc's qualities.
 import ./disc { DiscId }
 import ./flight { Flight }
+import ./game { Game }
 import ./geometry { Vector, rounded }
 import ./physics { Release, Touch }
 
@@ -11,6 +12,13 @@ pub fn flights_of(notebook: [Flight], disc: DiscId) -> List<Flight> {
   }
 
   notebook.filter(flight => flight.disc == disc)
+}
+
+pub fn flights_on_hole(game: Game) -> List<Flight> {
+  if game.strokes == 0 { return [] }
+  earlier = game.notebook[..game.notebook.size - 1]
+  last_basket = earlier.find_last_where(flight => flight.end().touch == :basket) else -1
+  game.notebook[last_basket + 1..]
 }
 
 // The path from above, with the player at the origin and the line of aim along y.

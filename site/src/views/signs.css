@@ -28,7 +28,7 @@ dd { margin: 0; font-size: 1.15rem; font-weight: 700; line-height: 1.2; }
 
 .caption {
   position: absolute;
-  inset: auto 0.75rem 0.75rem;
+  inset: auto 13rem 0.75rem;
   display: grid;
   justify-items: center;
   pointer-events: none;
@@ -51,5 +51,5 @@ dd { margin: 0; font-size: 1.15rem; font-weight: 700; line-height: 1.2; }
   .sign { top: 0.5rem; left: 0.5rem; padding: 0.5rem 0.7rem; }
   h2, dd { font-size: 1rem; }
   dl { gap: 0.8rem; margin-top: 0.25rem; }
-  .caption { font-size: 0.82rem; }
+  .caption { inset-inline: 0.5rem; font-size: 0.82rem; }
 }

@@ -1,0 +1,23 @@
+import test_tabs { css }
+import ../helpers { open_game, throw }
+
+with test_tabs
+
+test "the map shows where the disc went, and where the player now stands" {
+  tab = open_game([])
+  expect tab.count(css(".track")) == 0
+  throw(tab)
+  expect (tab.attribute(css(".track"), "points") else "").ends_with(" -18.91,-51.59")
+  expect tab.attribute(css(".lie"), "cx") == "-18.91"
+    and tab.attribute(css(".lie"), "cy") == "-51.59"
+}
+
+test "a click on the map aims there" {
+  tab = open_game([])
+
+  // This is 31° right of straight ahead, and the basket is 3° left of it.
+  tab.point_at(css(".map"), 17.0, -28.0)
+  tab.pointer_down()
+  tab.pointer_up()
+  expect tab.value("Aim") == "34"
+}
