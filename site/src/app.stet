@@ -17,7 +17,8 @@ view Page() {
     </section>
     <Controls/>
     // A click gives the focus back to the game, so that Space goes on throwing.
-    <aside
+    <div
+      role="presentation"
       class="notebook"
       on.keydown={keys.keep_space(event)}
       on.click={if event.click_count > 0 { Window.focus("game") }}
@@ -25,6 +26,6 @@ view Page() {
       <h1>"Discs from the Lost Box"</h1>
       <Bag/>
       <OpenPage/>
-    </aside>
+    </div>
   </main>
 }

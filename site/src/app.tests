@@ -1,5 +1,5 @@
 import test_tabs { css, open_tab, wait }
-import ./helpers { open_game, sign, throw }
+import ./helpers { full_round, open_game, sign, throw }
 
 with test_tabs
 
@@ -51,4 +51,18 @@ test "play goes on when nothing can be saved" {
   throw(tab)
   throw(tab)
   expect sign(tab)[1] == "2"
+}
+
+test "a throw into the pond costs two strokes, and the next is from the water's edge" {
+  tab = open_game(full_round[..6])
+  expect tab.count(css(".track")) == 0
+  tab.type("Power", "50")
+  throw(tab)
+  expect tab.is_visible("Splash! One penalty stroke. Play on from the last dry point.")
+  expect sign(tab)[1] == "2"
+
+  // The pond's main pool has a radius of 12 m, round (1, 36).
+  x = tab.attribute(css(".lie"), "cx")?.to_float() else 0.0
+  y = tab.attribute(css(".lie"), "cy")?.to_float() else 0.0
+  expect 12.0 <= (x - 1.0).hypot(y + 36.0) < 12.015 and -y < 36.0
 }

@@ -13,7 +13,7 @@ pub fn open_game(moves: List<Move>) -> BrowserTab {
 }
 
 // The par, the strokes and the distance to go.
-pub fn sign(tab: BrowserTab) -> List<Text> { tab.texts(css(".sign dd")) }
+pub fn sign(tab: BrowserTab) -> List<Text> { tab.texts(css(".sign dd:not(.standing)")) }
 
 // The aim, the power and the tilt.
 pub fn settings(tab: BrowserTab) -> List<Text> { tab.texts(css(".dial b")) }
@@ -27,4 +27,40 @@ pub fn throw(tab: BrowserTab) {
 pub const to_the_green: List<Move> = [
   :throw(0, Release { power: 70 }),
   :throw(0, Release { power: 35, tilt: 20 }),
+]
+
+// A whole round. If a change stops it from replaying, that change spoils people's saved games too.
+pub const full_round: List<Move> = [
+  :throw(0, Release { aim: 20, power: 70 }),
+  :throw(0, Release { power: 6 }),
+  :trade(0, 9),
+  :throw(9, Release { aim: 6, power: 90 }),
+  :throw(9, Release { aim: -6, power: 40 }),
+  :trade(9, 15),
+  :throw(15, Release { power: 80 }),
+  :throw(15, Release { power: 12 }),
+  :trade(15, 10),
+  :throw(10, Release { aim: -6, power: 100 }),
+  :throw(10, Release { aim: -6, power: 80 }),
+  :throw(10, Release { power: 12 }),
+  :trade(10, 11),
+  :throw(11, Release { aim: 6, power: 80 }),
+  :throw(11, Release { aim: 6, power: 40 }),
+  :throw(11, Release { power: 3 }),
+  :trade(11, 6),
+  :throw(6, Release { aim: -20, power: 100 }),
+  :throw(6, Release { power: 70 }),
+  :throw(6, Release { power: 3 }),
+  :trade(6, 7),
+  :throw(7, Release { power: 90 }),
+  :throw(7, Release { power: 9 }),
+  :trade(7, 3),
+  :throw(3, Release { aim: 6, power: 70 }),
+  :throw(3, Release { aim: 6, power: 18 }),
+  :trade(3, 9),
+  :throw(9, Release { aim: 6, power: 100 }),
+  :throw(9, Release { aim: -20, power: 90 }),
+  :throw(9, Release { aim: 6, power: 80 }),
+  :throw(9, Release { aim: -6, power: 27 }),
+  :trade(9, 13),
 ]

@@ -3,9 +3,11 @@ import storage
 import ./rules/aiming { first_guess }
 import ./rules/disc { DiscId }
 import ./rules/game { Game }
+import ./rules/hole { round_number }
 import ./rules/journal { Journal, Move, play }
 import ./rules/notes { flights_of, most_alike, tracing }
 import ./rules/physics { Release, launch_heading }
+import ./rules/scores { scorecard }
 import ./scene/playback { Playback }
 
 live saved = storage.slot("journal", Journal { seed: 0 }, on.outside_change: resume())
@@ -21,6 +23,8 @@ var outcome: Game? = none
 
 pub live is_flying = @playback is not none
 pub live can_throw = not @is_flying and not @game.is_trade_due()
+pub live round = round_number(@game.hole_index)
+pub live card = scorecard(@game.scores, @round)
 pub live heading = launch_heading(@game.hole, @game.lie, @release.aim)
 
 // The flights of the disc in hand, and the one among them that's most like the coming throw.

@@ -19,6 +19,10 @@ pub fn score_name(strokes: Int, par: Int) -> Text {
   if strokes == 1 { "Ace!" } else { golf_term(strokes - par) }
 }
 
+pub fn against_par(over_par: Int) -> Text {
+  if over_par == 0 { "even" } else if over_par > 0 { "+{over_par}" } else { "−{-over_par}" }
+}
+
 // Gives "12° left" or "3 m right", and `middle` for zero.
 pub fn sideways(amount: Int, unit: Str, middle: Str) -> Text {
   if amount == 0 { return middle }

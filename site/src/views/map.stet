@@ -46,7 +46,7 @@ pub view HoleMap() {
     viewBox="{@extent.left} {-@extent.top} {@extent.width} {@extent.height}"
     role="img"
     aria-label="A map of the hole"
-    on.click={aim_at(event, @extent)}
+    on.pointerup={aim_at(event, @extent)}
   >
     <Land hole={session.game.hole}/>
     for i, flight in flights_on_hole(session.game) key i {

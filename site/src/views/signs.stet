@@ -1,7 +1,8 @@
 // What's written over the canvas.
 import ../keys
 import ../rules/hole { hole_number }
-import ../rules/words { commentary, meters_to_go }
+import ../rules/scores { over_par }
+import ../rules/words { against_par, commentary, meters_to_go }
 import ../session
 import ../sling
 
@@ -17,6 +18,10 @@ pub view HoleSign() {
       <div><dt>"Par"</dt><dd>"{session.game.hole.par}"</dd></div>
       <div><dt>"Strokes"</dt><dd>"{session.game.strokes}"</dd></div>
       <div><dt>"To go"</dt><dd>"{meters_to_go(session.game)} m"</dd></div>
+      <div>
+        <dt>"Round {session.round}"</dt>
+        <dd class="standing">{against_par(over_par(session.card))}</dd>
+      </div>
     </dl>
   </header>
 }

@@ -1,32 +1,47 @@
 // The end of a hole: its score, and then the trade.
 import icons { Icon }
-import widgets/dialog
+import ../keys
 import ../rules/disc { DiscId }
+import ../rules/hole { hole_number, holes_per_round }
 import ../rules/words { score_name }
 import ../session
 import ./disc_card { DiscCard }
+import ./leaf { Leaf }
+import ./scorecard { Scorecard }
+
+type Stop = basket | clubhouse | lost_box
 
 pub view HoleResult() {
-  var is_box_open = false
+  var stop = Stop.basket
   live strokes = session.game.strokes
 
-  <section class="result">
+  <section class="result" on.keydown={keys.keep_space(event)}>
     <h2>{score_name(@strokes, session.game.hole.par)}</h2>
     <p>"{@strokes.with_noun("stroke", "strokes")} on a par {session.game.hole.par}."</p>
-    <button class="primary" autofocus on.click={@is_box_open = true}>"Open the lost box"</button>
+    if hole_number(session.game.hole_index) == holes_per_round {
+      <button class="primary" autofocus on.click={@stop = :clubhouse}>"Add up the round"</button>
+    } else {
+      <button class="primary" autofocus on.click={@stop = :lost_box}>"Open the lost box"</button>
+    }
   </section>
-  if @is_box_open { <LostBox on.close={@is_box_open = false}/> }
+  if @stop == :clubhouse {
+    <Leaf title="That's round {session.round}" on.close={@stop = :basket}>
+      <Scorecard/>
+      <p>"One more trade, and your bag and notebook go on to the next round."</p>
+      <footer>
+        <button class="primary" autofocus on.click={@stop = :lost_box}>"Open the lost box"</button>
+      </footer>
+    </Leaf>
+  }
+  if @stop == :lost_box { <LostBox on.close={@stop = :basket}/> }
 }
 
 view LostBox(on.close) {
   var given: DiscId? = none
   var taken: DiscId? = none
 
-  <dialog.Dialog class="spread" aria-label="The lost box" on.close={on.close()}>
-    <hgroup>
-      <h2>"The lost box"</h2>
-      <p>"Leave one, take one. A disc that you leave may turn up again, and you keep its notes."</p>
-    </hgroup>
+  <Leaf title="The lost box" is_wide={true} on.close={on.close()}>
+    <p>"Leave one, take one. A disc that you leave may turn up again, and you keep its notes."</p>
     <div class="sides">
       <Choice
         legend="Leave one from your bag"
@@ -42,7 +57,6 @@ view LostBox(on.close) {
       />
     </div>
     <footer>
-      <button class="ghost" on.click={on.close()}>"Back"</button>
       if (@given, @taken) is (some(given), some(taken)) {
         <button class="primary" on.click={trade(given, taken)}>
           <Icon name={icons.arrow_left_right}/>
@@ -52,7 +66,7 @@ view LostBox(on.close) {
         <button disabled>"Pick one of each"</button>
       }
     </footer>
-  </dialog.Dialog>
+  </Leaf>
 }
 
 view Choice(legend: Str, group: Literal, discs: [DiscId], edit chosen: DiscId?) {

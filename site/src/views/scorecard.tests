@@ -1,0 +1,23 @@
+import test_tabs { css }
+import ../helpers { full_round, open_game }
+
+with test_tabs
+
+test "the ninth basket brings the scorecard, and one more trade starts the next round" {
+  tab = open_game(full_round[..full_round.size - 1])
+  expect tab.texts(css(".standing")) == ["−8"]
+  tab.click("Add up the round")
+  expect tab.texts(css("td b")) == ["2", "2", "2", "3", "3", "3", "2", "2", "4"]
+  expect tab.count(css("td b.under")) == 8
+  expect tab.texts(css(".scorecard dd")) == ["23", "−8", "23"]
+
+  tab.click("Open the lost box")
+  tab.click("Choose Cherry Fish")
+  tab.click(css(".taken label:first-child input"))
+  tab.click(css("dialog .primary"))
+  expect tab.is_visible("Round 2") and tab.texts(css(".standing")) == ["even"]
+
+  // This disc was thrown twice on the second hole, traded away, and thrown four times on the ninth.
+  tab.click("Blush Bolt")
+  expect tab.count(css(".sketch")) == 6
+}
