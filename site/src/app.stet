@@ -1,3 +1,4 @@
+import widgets/dialog
 import ./keys
 import ./session
 import ./views/controls { Controls }
@@ -5,7 +6,11 @@ import ./views/map { HoleMap }
 import ./views/notebook { Bag, OpenPage }
 import ./views/signs { Caption, HoleSign }
 import ./views/stage { Stage }
+import ./views/toolbar { Toolbar }
 import ./views/trade { HoleResult }
+
+// A game is never thrown away without asking.
+claim before session.start_over() { dialog.confirm returned true }
 
 view Page() {
   <main id="game" tabindex="-1" class="game light" on.keydown={keys.press(event)}>
@@ -24,8 +29,10 @@ view Page() {
       on.click={if event.click_count > 0 { Window.focus("game") }}
     >
       <h1>"Discs from the Lost Box"</h1>
+      <Toolbar/>
       <Bag/>
       <OpenPage/>
     </div>
+    <dialog.ConfirmDialog/>
   </main>
 }

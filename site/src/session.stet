@@ -41,8 +41,18 @@ task open_saved_game {
 
 fn new_journal() -> Journal { Journal { seed: Random.below(1_000_000_000) } }
 
+pub fn start_over() {
+  @history = new_journal()
+  @saved.set(@history)
+  replay_history()
+}
+
 fn resume() {
   if @saved.found is some(found) { @history = found }
+  replay_history()
+}
+
+fn replay_history() {
   @game = @history.replay()
   (@playback, @outcome) = (none, none)
   @in_hand = @game.notebook.last_where(flight => @game.bag.has(flight.disc))?.disc else @game.bag[0]

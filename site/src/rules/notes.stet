@@ -14,6 +14,16 @@ pub fn flights_of(notebook: [Flight], disc: DiscId) -> List<Flight> {
   notebook.filter(flight => flight.disc == disc)
 }
 
+// They're in the order in which they were first thrown.
+pub fn discs_thrown(notebook: [Flight]) -> List<DiscId> {
+  var discs = List<DiscId>()
+  for flight in notebook {
+    if not discs.has(flight.disc) { discs.push(flight.disc) }
+  }
+
+  discs
+}
+
 pub fn flights_on_hole(game: Game) -> List<Flight> {
   if game.strokes == 0 { return [] }
   earlier = game.notebook[..game.notebook.size - 1]

@@ -1,0 +1,50 @@
+import widgets/dialog
+import widgets/shortcuts
+import ../keys
+import ../session
+
+pub view Help(on.start_over) {
+  action ask_to_start_over() {
+    skip if running
+
+    is_sure = await dialog.confirm(
+      "Start over with a new box?",
+      detail: "Your bag, notebook and scores will be gone for good.",
+      accept: "Start over",
+      is_destructive: true,
+    )
+    if not is_sure { return }
+    session.start_over()
+    await on.start_over()
+  }
+
+  <div class="help">
+    <div>
+      <h3>"Throwing"</h3>
+      <p>
+        "Reach the basket in as few strokes as you can. Drag back on the course for power and sideways to aim, then let go. The sliders do the same, and a click on the map aims there."
+      </p>
+      <p>
+        "A disc curves toward its lower edge, so tilt it to bend round trees, or to work against its own habits. Putt gently, or the chains will spit it out."
+      </p>
+      <p>
+        "Water costs a penalty stroke, and you play on from the last dry point that the disc crossed."
+      </p>
+    </div>
+    <div>
+      <h3>"Getting to know a disc"</h3>
+      <p>
+        "Each disc banks one way while it's fast, and fades the other way as it slows. Its looks tell you nothing, but it never changes, and there's no wind."
+      </p>
+      <p>
+        "The notebook sketches every flight from above, with your aim pointing straight up. A cross marks one that hit something. Set up a throw much like an earlier clean one, and that one is traced on the grass."
+      </p>
+      <p>"After every basket, you must trade one of your three discs."</p>
+    </div>
+    <div>
+      <h3>"Keys"</h3>
+      <shortcuts.Sheet commands={keys.commands}/>
+    </div>
+  </div>
+  <footer><button on.click={ask_to_start_over()}>"Start over with a new box"</button></footer>
+}

@@ -1,0 +1,51 @@
+// The buttons under the title, and what they open.
+import icons { Icon }
+import ../rules/notes { discs_thrown }
+import ../rules/disc { disc_count }
+import ../session
+import ./disc_card { DiscCard }
+import ./help { Help }
+import ./leaf { Leaf }
+import ./scorecard { Scorecard }
+
+type Opened = nothing | notebook | scorecard | help
+
+pub view Toolbar() {
+  var opened = Opened.nothing
+
+  fn close() { @opened = :nothing }
+
+  <div class="toolbar">
+    <button class="ghost small" on.click={@opened = :notebook}>
+      <Icon name={icons.notebook}/>"All notes"
+    </button>
+    <button class="ghost small" on.click={@opened = :scorecard}>
+      <Icon name={icons.flag}/>"Scores"
+    </button>
+    <button class="ghost small" on.click={@opened = :help}>
+      <Icon name={icons.signpost}/>"Help"
+    </button>
+  </div>
+  match @opened {
+    :nothing => {}
+    :notebook => <Leaf title="The notebook" is_wide={true} on.close={close()}><AllNotes/></Leaf>
+    :scorecard => <Leaf title="Round {session.round}" on.close={close()}><Scorecard/></Leaf>
+    :help => <Leaf title="How to play" is_wide={true} on.close={close()}>
+      <Help on.start_over={close()}/>
+    </Leaf>
+  }
+}
+
+view AllNotes() {
+  live discs = discs_thrown(session.game.notebook)
+
+  <p>"You've thrown {@discs.size} of the box's {disc_count} discs."</p>
+  <ul>
+    for disc in @discs {
+      <li>
+        <DiscCard disc={disc}/>
+        if session.game.bag.has(disc) { <span class="badge primary">"In your bag"</span> }
+      </li>
+    }
+  </ul>
+}

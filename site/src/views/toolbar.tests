@@ -1,0 +1,38 @@
+import test_tabs { css }
+import ../helpers { full_round, open_game, sign }
+
+with test_tabs
+
+test "the notebook keeps the pages of discs that were traded away" {
+  tab = open_game(full_round[..4])
+  tab.click("All notes")
+  expect tab.is_visible("You've thrown 2 of the box's 16 discs.")
+  expect tab.texts(css("dialog li b")) == ["Lemon Rocket", "Blush Bolt"]
+  expect tab.texts(css("dialog li:has(.badge) b")) == ["Blush Bolt"]
+  expect tab.count(css("dialog li:first-child .sketch")) == 2
+}
+
+test "the scorecard counts only finished holes, and keys do nothing behind it" {
+  tab = open_game(full_round[..4])
+  tab.click("Scores")
+  expect tab.texts(css(".scorecard dd")) == ["2", "−1"]
+  tab.press("left")
+  tab.click("Close")
+  expect tab.value("Aim") == "0"
+}
+
+test "starting over asks first, and lasts through a reload" {
+  tab = open_game(full_round[..4])
+  tab.click("Help")
+  tab.click("Start over with a new box")
+  tab.click("Cancel")
+  expect sign(tab)[1] == "1"
+  tab.click("Start over with a new box")
+  tab.click("Start over")
+  expect tab.count(css("dialog")) == 0 and sign(tab) == ["3", "0", "56 m"]
+
+  bag = tab.texts(css(".bag button"))
+  tab.reload()
+  expect tab.texts(css(".bag button")) == bag
+    and bag != ["Lemon Rocket", "Cherry Fish", "Lilac Wren"]
+}
