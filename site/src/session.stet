@@ -9,6 +9,7 @@ import ./rules/notes { flights_of, most_alike, tracing }
 import ./rules/physics { Release, launch_heading }
 import ./rules/scores { scorecard }
 import ./scene/playback { Playback }
+import ./sound
 
 live saved = storage.slot("journal", Journal { seed: 0 }, on.outside_change: resume())
 
@@ -89,11 +90,14 @@ pub fn throw() {
   after = game_after(:throw(@in_hand, @release)) else return
   @playback = after.notebook.last().map(flight => Playback { flight })
   @outcome = after
+  sound.play_release()
 }
 
 pub fn pass_time(seconds: F64) {
   if edit @playback is some(playback) {
+    heard = playback.bumps().size
     playback.seconds += seconds
+    for bump in playback.bumps()[heard..] { sound.play_touch(bump.frame.touch) }
     if playback.is_over() { finish_flight() }
   }
 }

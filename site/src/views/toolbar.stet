@@ -3,6 +3,7 @@ import icons { Icon }
 import ../rules/notes { discs_thrown }
 import ../rules/disc { disc_count }
 import ../session
+import ../sound
 import ./disc_card { DiscCard }
 import ./help { Help }
 import ./leaf { Leaf }
@@ -24,6 +25,13 @@ pub view Toolbar() {
     </button>
     <button class="ghost small" on.click={@opened = :help}>
       <Icon name={icons.signpost}/>"Help"
+    </button>
+    <button
+      class="ghost small icon"
+      aria-label={if sound.is_on { "Mute" } else { "Unmute" }}
+      on.click={sound.toggle()}
+    >
+      <Icon name={if sound.is_on { icons.volume_2 } else { icons.volume_x }}/>
     </button>
   </div>
   match @opened {

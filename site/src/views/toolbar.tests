@@ -36,3 +36,10 @@ test "starting over asks first, and lasts through a reload" {
   expect tab.texts(css(".bag button")) == bag
     and bag != ["Lemon Rocket", "Cherry Fish", "Lilac Wren"]
 }
+
+test "muting is remembered" {
+  tab = open_game([])
+  tab.click("Mute")
+  tab.reload()
+  expect tab.is_visible("Unmute")
+}
