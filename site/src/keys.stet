@@ -5,7 +5,7 @@ import ./sling
 
 pub type Order = aim(Int) | power(Int) | tilt(Int) | pick(pocket: Int) | throw | never_mind
 
-pub const commands: List<Command<Order>> = [
+pub live commands: List<Command<Order>> = [
   Command { id: :aim(-1), label: "Aim left", keys: "left" },
   Command { id: :aim(1), label: "Aim right", keys: "right" },
   Command { id: :power(1), label: "More power", keys: "up" },
@@ -22,7 +22,7 @@ pub const commands: List<Command<Order>> = [
 var listener = shortcuts.Listener()
 
 pub fn press(event: KeyEvent) {
-  order = @listener.press(event, commands) else return
+  order = @listener.press(event, @commands) else return
   match order {
     :aim(step) => session.set_release(aim: session.release.aim + step)
     :power(step) => session.set_release(power: session.release.power + step)
