@@ -52,7 +52,9 @@ dialog.spread { width: min(74rem, 100vw - 1rem); max-width: none; }
 
 @media (max-width: 56rem) {
   .game {
-    grid-template: "course" max(16rem, 100svh - 14rem) "controls" "notebook" / minmax(0, 1fr);
+    grid-template: "course" max(16rem, 100svh - 15.5rem) "controls" "notebook" / minmax(0, 1fr);
     height: auto;
   }
+
+  .notebook { padding: 0.6rem max(1rem, 50vw - 14rem) 1.5rem; box-shadow: none; }
 }

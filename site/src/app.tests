@@ -66,3 +66,21 @@ test "a throw into the pond costs two strokes, and the next is from the water's 
   y = tab.attribute(css(".lie"), "cy")?.to_float() else 0.0
   expect 12.0 <= (x - 1.0).hypot(y + 36.0) < 12.015 and -y < 36.0
 }
+
+test "on a phone, the bag and the button that trades are on the screen" {
+  tab = open_game(full_round[..2])
+  tab.resize(390, 800)
+  bag = tab.bounding_box(css(".bag"))
+  expect bag.y + bag.height <= 800.0 and not tab.overflows_horizontally(css("html"))
+  tab.click("Open the lost box")
+  button = tab.bounding_box(css("dialog footer button"))
+  expect button.y + button.height <= 800.0
+}
+
+test "random clicks, keys and reloads leave three discs in the bag" {
+  set_time_limit(120s)
+  tab = open_game(full_round[..2])
+  tab.run_random_steps(40)
+  tab.visit("/")
+  expect tab.count(css(".bag button")) == 3
+}

@@ -37,3 +37,8 @@ li button {
 
 li button:hover { background: #0000000a; }
 li button.traced { background: #ffe79a; }
+
+/* On a phone, the bag comes straight after the controls, so that it's on the first screen. */
+@media (max-width: 56rem) {
+  .bag { order: -1; }
+}

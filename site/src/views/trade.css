@@ -39,6 +39,9 @@ label:hover { translate: 0 -2px; }
 label:has(:checked) { background: #fff0b8; box-shadow: 0 0 0 3px var(--gold); }
 input { position: absolute; top: 0.45rem; left: 0.45rem; }
 
+footer { position: sticky; bottom: 0; }
+footer button { height: auto; min-height: 2.5rem; white-space: normal; }
+
 @media (prefers-reduced-motion: no-preference) {
   .result { animation: rise 0.35s ease-out; }
 }
