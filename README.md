@@ -3,7 +3,7 @@
 Nine holes of disc golf, from dawn to sunset, played with unlabeled secondhand discs. Each disc banks one way while it's fast and fades the other way as it slows, and you only learn how by throwing it. A notebook sketches every flight. After every basket, you must leave one disc in the lost box and take another.
 
 - **To throw,** drag back on the course for power and sideways to aim, and let go. Or use the sliders, or the keys: the arrows for aim and power, A and D for tilt, 1 to 3 for a disc, and Space.
-- **To use what you've learned,** set up a throw much like an earlier clean one. That flight is then traced on the grass and the map, from where you now stand.
+- **To use what you've learned,** set up a throw much like an earlier one that touched nothing but the ground. That flight is then traced on the grass and the map, from where you now stand.
 - **The game is saved** in your browser. The bag and the notebook go on into the next round, and a disc that you traded away may turn up again.
 
 It's written in Stet, whose pages are experimental. It has only been tried in Chromium.

@@ -61,10 +61,25 @@ pub fn rolls(flight: Flight) -> (Int, Int)? {
   (try changes.first(), try changes.last())
 }
 
+// Nothing turned it aside, and neither the basket nor the water cut it short.
+fn is_clean(flight: Flight) -> Bool { flight.path.all(frame => frame.touch is :air | :ground) }
+
 // The flight that was thrown most like this, if any is close. Of equals, it's the latest.
-// One that hit something is left out, since it says little about a throw from elsewhere.
+// Only clean ones count, since the rest say little about a throw from elsewhere.
 pub fn most_alike(flights: [Flight], release: Release) -> Flight? {
-  clean = flights.filter(flight => obstacle(flight) is none)
+  claim if result is some(alike) {
+    any flight in flights { identical(flight, alike) }
+  }
+
+  claim if result is some(alike) {
+    every frame in alike.path { frame.touch is :air | :ground }
+  }
+
+  claim (result is none) == every flight in flights {
+    not is_clean(flight) or difference(flight.release, release) > 15
+  }
+
+  clean = flights.filter(is_clean)
   closest = try clean.reversed().min_by(flight => difference(flight.release, release))
   if difference(closest.release, release) <= 15 { closest } else { none }
 }

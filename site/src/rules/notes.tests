@@ -2,6 +2,8 @@ import ./disc { Qualities }
 import ./geometry { Spot, at }
 import ./hole { Hole, tee }
 import ./layouts { Layout }
+import ./tree { Tree }
+import ./water { Pool }
 import ./words { summary }
 
 const steady = Qualities { cruise: 15.0, drag: 0.015, stall: 11.5, turn: 0.18, fade: -0.45 }
@@ -17,6 +19,46 @@ test "a tracing lies where the same throw would really go from there" (release: 
   traced = tracing(earlier, again.start().vector(), again.heading)
   expect traced.size == again.path.size
   for i, spot in again.track() { expect traced[i].distance_to(spot.vector()) < 0.02 }
+}
+
+// There's a basket straight ahead, a pond to the right, and a trunk and some leaves to the left.
+const obstacle_course = Hole.without_woods(Layout {
+  name: "Obstacle Course",
+  par: 3,
+  bends: [at(0.0, 2.0)],
+  half_width: 50.0,
+  pools: [Pool { center: at(20.0, 0.0).spot(), radius: 1000 }],
+  sentries: [
+    Tree { place: at(-3.0, 3.0), species: :oak, height: 12.0 },
+    Tree { place: at(-30.0, 2.0), species: :oak, height: 8.0 },
+  ],
+})
+
+test "whatever a flight met, it's only traced if the same throw would go there on open grass" {
+  var met = Set<Touch>(), traced_count = 0
+  for aim in [-90, -45, 0, 45, 90] {
+    for power in 1..=100 {
+      earlier = Flight(0, steady, obstacle_course, tee, Release { aim, power })
+      for frame in earlier.path { met.add(frame.touch) }
+      alike = most_alike([earlier], Release { power }) else continue
+      again = thrown(Release { power })
+      traced = tracing(alike, again.start().vector(), again.heading)
+      expect traced.size == again.path.size
+      for i, spot in again.track() { expect traced[i].distance_to(spot.vector()) < 0.02 }
+      if aim == 45 { traced_count += 1 }
+    }
+  }
+
+  // Nothing is in the way at 45° right.
+  expect met.size == Touch.all.size and traced_count == 100
+}
+
+test "a flight that the basket or the water cut short doesn't hide an earlier, whole one" {
+  (release, ending) =
+    each((Release { power: 20 }, Touch.basket), (Release { aim: 90, power: 35 }, Touch.water))
+  (whole, cut_short) = (thrown(release), Flight(0, steady, obstacle_course, tee, release))
+  expect cut_short.end().touch == ending and obstacle(cut_short) is none
+  expect most_alike([whole, cut_short], release) == whole
 }
 
 test "the flight most alike is the closest, then the latest, and never a far one" {

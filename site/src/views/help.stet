@@ -37,7 +37,7 @@ pub view Help(on.start_over) {
         "Each disc banks one way while it's fast, and fades the other way as it slows. Its looks tell you nothing, but it never changes, and there's no wind."
       </p>
       <p>
-        "The notebook sketches every flight from above, with your aim pointing straight up. A cross marks one that hit something. Set up a throw much like an earlier clean one, and that one is traced on the grass."
+        "The notebook sketches every flight from above, with your aim pointing straight up. A cross marks one that hit something. Set up a throw much like an earlier one that touched nothing but the ground, and that one is traced on the grass."
       </p>
       <p>"After every basket, you must trade one of your three discs."</p>
     </div>

@@ -1,5 +1,5 @@
 import test_tabs { css }
-import ../helpers { open_game, throw }
+import ../helpers { full_round, open_game, throw }
 import ../rules/physics { Release }
 
 with test_tabs
@@ -39,4 +39,13 @@ test "picking a throw from the notebook sets its power and tilt, and traces it" 
   // The throw that bounced off the chains isn't traced.
   tab.click(css(".page li:first-child button"))
   expect tab.value("Power") == "100" and tab.count(css(".sketch.marked")) == 0
+}
+
+test "a throw that the basket stopped is listed, but isn't traced" {
+  tab = open_game(full_round[..27])
+  tab.click("Blush Bolt")
+  tab.click(css(".page li:first-child button"))
+  expect tab.texts(css(".page li:first-child")) == ["40%, flat 17 m, in the basket"]
+  expect tab.value("Power") == "40" and tab.count(css(".sketch.marked")) == 0
+  expect tab.attribute(css(".tracing"), "points") == ""
 }
