@@ -1,5 +1,6 @@
 import json
 import test_tabs { BrowserTab, css, open_blank_tab }
+import ./rules/game { Game }
 import ./rules/journal { Journal, Move }
 import ./rules/physics { Release }
 
@@ -10,6 +11,12 @@ pub fn open_game(moves: List<Move>) -> BrowserTab {
   tab.store(:local, "journal", json.encode(Journal { seed: 1, moves }))
   tab.visit("/")
   tab
+}
+
+// The game that `open_game` should be showing.
+pub fn game_after(moves: List<Move>) -> Game {
+  var journal = Journal { seed: 1, moves }
+  journal.replay()
 }
 
 // The par, the strokes and the distance to go.

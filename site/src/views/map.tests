@@ -1,5 +1,5 @@
 import test_tabs { css }
-import ../helpers { open_game, throw }
+import ../helpers { full_round, open_game, throw }
 
 with test_tabs
 
@@ -20,4 +20,14 @@ test "a click on the map aims there" {
   tab.pointer_down()
   tab.pointer_up()
   expect tab.value("Aim") == "34"
+}
+
+test "the map has each of Heron Pond's pools, in its place and at its size" {
+  tab = open_game(full_round[..6])
+  pools = List.filled_by(tab.count(css(".water")), i => {
+    pool = css(".water:nth-of-type({i + 1})")
+    ["cx", "cy", "r"].map(name => tab.attribute(pool, name) else "").join(" ")
+  })
+
+  expect pools == ["1 -36 12", "12 -44 9", "-8 -29 7", "17 -55 6"]
 }

@@ -1,0 +1,98 @@
+// These take places from the rules, and look at what the canvas has there.
+import math { tau }
+import test_tabs { BrowserTab, TestColor, css, wait }
+import ../helpers { full_round, game_after, open_game }
+import ../rules/game { Game }
+import ../rules/geometry { Vector, to_meters, toward }
+import ../rules/journal { Move }
+import ../rules/physics { Release }
+import ../rules/water { is_wet }
+
+with test_tabs
+
+const canvas = css("canvas")
+
+// It's long enough for the camera to come to rest.
+const settling_time = 3s
+
+// Where the camera goes while the player aims at the basket.
+fn camera_for(game: Game) -> Camera {
+  heading = game.hole.to_basket(game.lie).heading()
+  stance = Stance { place: game.lie.vector(), heading, release: Release { power: 1 }, color: "" }
+  Scene { hole: game.hole, stance, tracing: [], playback: none }.best_camera()
+}
+
+fn lens_of(tab: BrowserTab, camera: Camera) -> Lens {
+  box = tab.bounding_box(canvas)
+  Lens(camera, box.width, box.height)
+}
+
+fn color_of(tab: BrowserTab, lens: Lens, place: Vector, height: F64 = 0.0) -> TestColor {
+  pixel = lens.project(place, height: height) else panic("it's behind the camera")
+  tab.color_at(canvas, pixel.x, pixel.y)
+}
+
+// The ground there is in the picture, and isn't covered by a tree, a tree's reflection, the player
+// or the line of aim.
+fn is_in_plain_view(lens: Lens, hole: Hole, place: Vector) -> Bool {
+  pixel = lens.project(place) else return false
+  is_behind_tree = hole.trees.any(tree => {
+    foot = lens.project(tree.place) else return false
+    reflection = if hole.is_near_water(tree.place, 9.0) { tree.height * 0.6 } else { 0.0 }
+    pixel.y < foot.y + 5.0 + reflection * foot.scale
+      and (pixel.x - foot.x).abs() < (tree.crown_radius() + 0.5) * foot.scale
+  })
+
+  90.0 < (pixel.x - lens.width / 2.0).abs() < lens.width / 2.0 - 1.0
+    and pixel.y < lens.height - 1.0
+    and not is_behind_tree
+}
+
+// How many meters of ground are covered by two rows of pixels. It's never under 10 cm.
+fn blur_at(lens: Lens, place: Vector) -> F64 {
+  max(0.1, 2.0 * lens.depth(place).powi(2) / (lens.focal_length * lens.camera.height))
+}
+
+fn ring(center: Vector, radius: F64, count: Int) -> List<Vector> {
+  List.filled_by(count, i => center + toward(tau * F64(i) / F64(count)) * radius)
+}
+
+// Places just inside and just outside each pool's edge, and some well inside it.
+fn places_round_pools(lens: Lens, hole: Hole) -> List<Vector> {
+  var places = List<Vector>()
+  for pool in hole.pools {
+    (center, radius) = (pool.center.vector(), to_meters(pool.radius))
+    places.append(ring(center, radius / 2.0, 4))
+    for edge in ring(center, radius, 50) {
+      step = (edge - center) * (1.5 * blur_at(lens, edge) / radius)
+      places.append([edge - step, edge + step])
+    }
+  }
+
+  places
+}
+
+test "the canvas has water just where a throw would cost a penalty stroke" {
+  set_time_limit(120s)
+
+  // These stand near the water at First Light, Heron Pond, Otter's Bend, Castaway and Homeward.
+  (played, power) = each((0, 30), (6, 50), (17, 60), (24, 50), (27, 90))
+  moves = full_round[..played] + [Move.throw(1, Release { power })]
+  (tab, game) = (open_game(moves), game_after(moves))
+  wait(settling_time)
+  lens = lens_of(tab, camera_for(game))
+
+  var wet_count = 0, dry_count = 0
+  for place in places_round_pools(lens, game.hole) {
+    is_water = is_wet(game.hole.pools, place.spot())
+    is_on_shoreline = ring(place, blur_at(lens, place), 8)
+      .any(near => is_wet(game.hole.pools, near.spot()) != is_water)
+    if is_on_shoreline or not is_in_plain_view(lens, game.hole, place) { continue }
+
+    color = color_of(tab, lens, place)
+    expect (place, color.b > color.r + 20) == (place, is_water)
+    if is_water { wet_count += 1 } else { dry_count += 1 }
+  }
+
+  expect wet_count >= 10 and dry_count >= 10
+}
