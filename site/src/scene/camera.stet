@@ -18,6 +18,11 @@ pub fn Camera.moved_toward(self, goal: Camera, share: F64) -> Camera {
   }
 }
 
+// The camera closes the same share of the gap in each second, whatever the frame rate.
+pub fn Camera.following(self, goal: Camera, seconds: F64) -> Camera {
+  @moved_toward(goal, 1.0 - (-4.5 * seconds).exp())
+}
+
 // A point on the canvas, with the number of pixels to a meter there.
 pub data Pixel { x: F64, y: F64, scale: F64 }
 

@@ -25,7 +25,11 @@ pub fn Playback.index(self) -> Int {
   (@seconds * frames_per_second).floor().to_int_clamped(0, @flight.path.size - 1)
 }
 
-pub fn Playback.path_so_far(self) -> [Frame] { @flight.path[..@index() + 1] }
+pub fn Playback.path_so_far(self) -> [Frame] {
+  claim 0 < result.size <= @flight.path.size and result == @flight.path[..result.size]
+
+  @flight.path[..@index() + 1]
+}
 
 pub fn Playback.pose(self) -> Pose {
   (last, next) = (@flight.path[@index()], @flight.path.get(@index() + 1) else @flight.end())

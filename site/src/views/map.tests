@@ -1,5 +1,6 @@
 import test_tabs { css }
 import ../helpers { full_round, open_game, throw }
+import ../rules/physics { Release }
 
 with test_tabs
 
@@ -30,4 +31,19 @@ test "the map has each of Heron Pond's pools, in its place and at its size" {
   })
 
   expect pools == ["1 -36 12", "12 -44 9", "-8 -29 7", "17 -55 6"]
+}
+
+fn numbers_in(points: Text?) -> List<F64> {
+  (points else "").replace(",", " ").split(' ').list().filter_map(number => number.to_float())
+}
+
+test "a throw follows the line that was traced for it on the map" {
+  tab = open_game([:throw(1, Release { aim: -10, power: 35, tilt: 20 })])
+  tab.click(css(".page li button"))
+  tab.type("Aim", "-8")
+  traced = numbers_in(tab.attribute(css(".tracing"), "points"))
+  throw(tab)
+  flown = numbers_in(tab.attribute(css(".track + .track"), "points"))
+  expect traced.size == flown.size > 50
+  for i, number in flown { expect (traced[i] - number).abs() < 0.025 }
 }

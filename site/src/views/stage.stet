@@ -39,7 +39,7 @@ fn animate(canvas: HTMLCanvasElement) {
     session.pass_time(seconds)
 
     scene = scene_on(session.game.hole)
-    camera = camera.moved_toward(scene.best_camera(), 1.0 - (-4.5 * seconds).exp())
+    camera = camera.following(scene.best_camera(), seconds)
     light = light_on(hole_number(session.game.hole_index))
     scene.paint(Brush { pen, lens: fit_lens(canvas, pen, camera), light, time: now / 1000.0 })
   }

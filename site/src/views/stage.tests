@@ -96,3 +96,64 @@ test "the canvas has water just where a throw would cost a penalty stroke" {
 
   expect wet_count >= 10 and dry_count >= 10
 }
+
+// Cherry Fish is the only thing on the course that has this color.
+const cherry = TestColor { r: 0xe5, g: 0x38, b: 0x3b, a: 255 }
+
+test "the disc and its trail are painted along the flight that goes in the notebook" {
+  set_time_limit(120s)
+  (tab, game) = (open_game([]), game_after([:throw(1, Release { power: 70, tilt: 12 })]))
+  flight = game.notebook[0]
+  tab.click("Cherry Fish")
+  tab.type("Tilt", "12")
+  wait(settling_time)
+  tab.click("Throw")
+
+  var camera = camera_for(game_after([]))
+  stance = Stance {
+    place: flight.start().vector(),
+    heading: flight.heading,
+    release: flight.release,
+    color: "",
+  }
+
+  // A tab paints four times a second, which is once for every ten frames of the flight.
+  expect flight.path.size > 80
+  for i in 10..flight.path.size by 10 {
+    wait(250ms)
+    playback = Playback { flight, seconds: F64(i) / 40.0 }
+    scene = Scene { hole: game.hole, stance, tracing: [], playback }
+    camera = camera.following(scene.best_camera(), 0.25)
+    lens = lens_of(tab, camera)
+
+    // The trail covers the disc's middle, so look 25 cm to each side, along its bank.
+    frame = flight.path[i]
+    bank = F64(frame.bank).to_radians()
+    for side in [-0.25, 0.25] {
+      rim = frame.spot.vector() + lens.right * (side * bank.cos())
+      height = to_meters(frame.height) + 0.05 - side * bank.sin()
+      expect (i, color_of(tab, lens, rim, height: height)) == (i, cherry)
+    }
+
+    // Bits of grass fly up over the trail where the disc lands, so look at it above them.
+    behind = flight.path[..i - 4].last_where(earlier => earlier.height > 100) else panic("it flew")
+    trail = color_of(tab, lens, behind.spot.vector(), height: to_meters(behind.height))
+    expect (i, trail) == (i, cherry)
+  }
+}
+
+test "the dots on the grass lie under the path that the throw would take" {
+  set_time_limit(120s)
+  moves: List<Move> = [:throw(1, Release { aim: -10, power: 35, tilt: 20 })]
+  (tab, game) = (open_game(moves), game_after(moves))
+  coming = game_after(moves + [Move.throw(1, Release { power: 35, tilt: 20 })]).notebook[1]
+  dots = [11, 20, 29, 38, 47].map(i => coming.path[i].spot.vector())
+  tab.type("Power", "100")
+  wait(settling_time)
+  lens = lens_of(tab, camera_for(game))
+  for dot in dots { expect color_of(tab, lens, dot) != cherry }
+
+  tab.click(css(".page li button"))
+  wait(250ms)
+  for dot in dots { expect color_of(tab, lens, dot) == cherry }
+}
