@@ -16,6 +16,10 @@ pub fn flights_of(notebook: [Flight], disc: DiscId) -> List<Flight> {
 
 // They're in the order in which they were first thrown.
 pub fn discs_thrown(notebook: [Flight]) -> List<DiscId> {
+  claim every flight in notebook { result.has(flight.disc) }
+  claim every disc in result { any flight in notebook { flight.disc == disc } }
+  claim every later in 0..result.size { not result[..later].has(result[later]) }
+
   var discs = List<DiscId>()
   for flight in notebook {
     if not discs.has(flight.disc) { discs.push(flight.disc) }
@@ -25,6 +29,9 @@ pub fn discs_thrown(notebook: [Flight]) -> List<DiscId> {
 }
 
 pub fn flights_on_hole(game: Game) -> List<Flight> {
+  claim result.size <= game.notebook.size
+    and identical(result, game.notebook[game.notebook.size - result.size..])
+
   if game.strokes == 0 { return [] }
   earlier = game.notebook[..game.notebook.size - 1]
   last_basket = earlier.find_last_where(flight => flight.end().touch == :basket) else -1

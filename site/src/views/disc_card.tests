@@ -1,0 +1,59 @@
+import test_tabs { BrowserTab, css, wait }
+import ../helpers { full_round, game_after, open_game }
+import ../rules/game { Game }
+import ../rules/notes { sketch }
+import ./disc_page { svg_points }
+
+with test_tabs
+
+// The card has this disc's name, and tells of all its flights and no others.
+fn expect_card(tab: BrowserTab, card: Str, game: Game, disc: DiscId) {
+  flights = game.notebook.filter(flight => flight.disc == disc)
+  expect tab.texts(css("{card} b")) == [game.looks(disc).name()]
+  expect tab.texts(css("{card} .summary")) == [summary(flights)]
+  expect tab.count(css("{card} .sketch")) == flights.size
+  for i, flight in flights {
+    for line in [".ink", ".ink + polyline"] {
+      drawn = tab.attribute(css("{card} .sketch:nth-of-type({i + 1}) {line}"), "points")
+      expect drawn == svg_points(sketch(flight))
+    }
+  }
+}
+
+test "each card in the lost box tells of its own disc, even one that was traded away" {
+  (tab, game) = (open_game(full_round[..26]), game_after(full_round[..26]))
+  tab.click("Open the lost box")
+  for i in 0..3 {
+    expect_card(tab, ".given label:nth-child({i + 1})", game, game.bag[i])
+    expect_card(tab, ".taken label:nth-child({i + 1})", game, game.offers[i])
+  }
+
+  expect tab.texts(css(".disc-card:has(.sketch) :is(b, .summary)")) == [
+    "Teal Rabbit",
+    "Longest: 60 m at 70%. It banked right, then faded left.",
+    "Blush Bolt",
+    "Longest: 53 m at 90%. It banked left, then faded right.",
+    "Lemon Rocket",
+    "Longest: 55 m at 70%. It only leaned left.",
+    "Sky Turtle",
+    "Longest: 68 m at 80%. It banked right, then faded left.",
+  ]
+}
+
+test "each card in All notes tells of its own disc" {
+  (tab, game) = (open_game(full_round), game_after(full_round))
+  tab.click("All notes")
+  expect tab.count(css(".disc-card")) == 8
+  for i, disc in [0, 9, 15, 10, 11, 6, 7, 3] {
+    expect_card(tab, "dialog li:nth-child({i + 1})", game, disc)
+  }
+}
+
+test "All notes leaves out a flight that's still in the air" {
+  tab = open_game([])
+  tab.click("Throw")
+  tab.click("All notes")
+  expect tab.count(css(".disc-card")) == 0
+  wait(5s)
+  expect tab.count(css(".disc-card .sketch")) == 1
+}
