@@ -17,7 +17,10 @@ pub fn flights_of(notebook: [Flight], disc: DiscId) -> List<Flight> {
 // They're in the order in which they were first thrown.
 pub fn discs_thrown(notebook: [Flight]) -> List<DiscId> {
   claim every flight in notebook { result.has(flight.disc) }
-  claim every disc in result { any flight in notebook { flight.disc == disc } }
+  claim every disc in result {
+    any flight in notebook { flight.disc == disc }
+  }
+
   claim every later in 0..result.size { not result[..later].has(result[later]) }
 
   var discs = List<DiscId>()
