@@ -19,10 +19,23 @@ pub fn Flight.new(
   from: Spot,
   release: Release,
 ) -> Flight {
+  claim result.disc == disc and result.release == release and result.start() == from
+  claim result.path == fly(qualities, hole, from, release)
+
   heading = launch_heading(hole, from, release.aim)
   Flight { disc, release, heading, path: fly(qualities, hole, from, release) }
 }
 
 pub fn Flight.start(self) -> Spot { @path[0].spot }
-pub fn Flight.end(self) -> Frame { @path[@path.size - 1] }
-pub fn Flight.track(self) -> List<Spot> { @path.map(frame => frame.spot) }
+
+pub fn Flight.end(self) -> Frame {
+  claim result == @path.last()
+
+  @path[@path.size - 1]
+}
+
+pub fn Flight.track(self) -> List<Spot> {
+  claim result.size == @path.size and every i, frame in @path { result[i] == frame.spot }
+
+  @path.map(frame => frame.spot)
+}

@@ -34,7 +34,7 @@ pub type Game {
   // No hole is skipped, or scored twice.
   claim @scores.size == @hole_index + (if @offers.is_empty() { 0 } else { 1 })
   // A disc's hidden qualities never change.
-  claim every method { identical(@discs, old @discs) }
+  claim every method { identical(@discs, old @discs) and @seed == old @seed }
   // The notebook only changes by gaining a flight that has just happened, and has cost a stroke.
   claim every method {
     identical(@notebook, old @notebook) or notes_a_throw(old self, self)
@@ -50,7 +50,7 @@ spec fn notes_a_throw(before: Game, after: Game) -> Bool {
 }
 
 pub fn Game.new(seed: Int) -> Game {
-  claim result.notebook.is_empty()
+  claim result.seed == seed and result.notebook.is_empty()
 
   var rng = random.new(seed)
   Game { seed, discs: fill_box(edit rng), hole: Hole(seed, 0) }
@@ -118,7 +118,10 @@ pub fn Game.trade(edit self, given: DiscId, taken: DiscId) {
   }
 
   claim if succeeds {
-    @hole_index == old @hole_index + 1 and @lie == tee and @strokes == 0
+    @hole_index == old @hole_index + 1
+      and @lie == tee
+      and @strokes == 0
+      and identical(@hole, Hole(@seed, @hole_index))
   }
 
   claim @scores == old @scores

@@ -1,4 +1,5 @@
 import ./caddie { hole_out }
+import ./words { commentary }
 
 test "a throw moves the lie, costs a stroke and goes in the notebook" {
   var game = Game(1)
@@ -30,6 +31,36 @@ test "a throw into Heron Pond resumes from its near shore, two strokes on" {
   expect 2000 < game.lie.y < 2600
   expect not is_wet(game.hole.pools, game.lie)
   expect game.hole.is_near_water(game.lie.vector(), 0.015)
+}
+
+test "a penalty comes just when the disc is seen to sink, with any disc on any hole" {
+  set_time_limit(120s)
+  var splash_count = 0
+  for index in 0..48 {
+    disc = index % 16
+    start = Game { ..Game(1), hole: Hole(1, index), bag: [disc, (disc + 1) % 16, (disc + 2) % 16] }
+    for aim in [-15, 0, 15] {
+      for tilt in [-40, 0, 40] {
+        var game = copy start
+        for power in [45, 30, 100] {
+          if game.is_trade_due() { break }
+          before = game.strokes
+          game.throw(disc, Release { aim, power, tilt })
+          flight = game.notebook[game.notebook.size - 1]
+          has_sunk = flight.end().touch == :water
+          expect flight.end().height == 0 or flight.end().touch == :basket
+          expect has_sunk == flight.path.any(
+            frame => frame.touch is :ground | :water and is_wet(game.hole.pools, frame.spot)
+          )
+          expect game.strokes - before == if has_sunk { 2 } else { 1 }
+          expect commentary(game).starts_with("Splash!") == has_sunk
+          if has_sunk { splash_count += 1 }
+        }
+      }
+    }
+  }
+
+  expect splash_count > 100
 }
 
 test "a whole round can be played in about par, and the next begins with the same bag" {
