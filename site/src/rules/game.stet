@@ -49,6 +49,15 @@ spec fn notes_a_throw(before: Game, after: Game) -> Bool {
     and after.strokes > before.strokes
 }
 
+// The later game has the same discs, and every flight that the earlier one had noted.
+pub spec fn carries_over(earlier: Game, later: Game) -> Bool {
+  has_same_box(earlier, later)
+    and earlier.notebook.size <= later.notebook.size
+    and identical(later.notebook[..earlier.notebook.size], earlier.notebook)
+}
+
+pub spec fn has_same_box(a: Game, b: Game) -> Bool { identical(a.discs, b.discs) }
+
 pub fn Game.new(seed: Int) -> Game {
   claim result.seed == seed and result.notebook.is_empty()
 

@@ -2,7 +2,7 @@
 // hold a fourth disc, a changed quality or a path that no throw takes.
 import json { Json }
 import ./disc { DiscId }
-import ./game { Game }
+import ./game { Game, carries_over }
 import ./physics { Release }
 
 pub type Move = throw(disc: DiscId, release: Release) | trade(given: DiscId, taken: DiscId)
@@ -12,8 +12,15 @@ pub Journal is Json
 
 // The first move that the rules refuse is struck out, along with all that follow it.
 pub fn Journal.replay(edit self) -> Game {
+  claim @seed == old @seed and (old @moves).starts_with(@moves)
+  claim leads_to(@seed, @moves, result)
+  claim if game_of(@seed, old @moves) is not none { @moves == old @moves }
+  claim if (old @moves).get(@moves.size) is some(struck) { after_move(result, struck) is none }
+
   var game = Game(@seed), played = 0
   for move in @moves {
+    invariant leads_to(@seed, @moves[..played], game)
+
     play(edit game, move) catch _ { break }
     played += 1
   }
@@ -23,8 +30,38 @@ pub fn Journal.replay(edit self) -> Game {
 }
 
 pub fn play(edit game: Game, move: Move) {
+  claim carries_over(old game, game)
+  claim if fails { identical(game, old game) }
+
   match move {
     :throw(disc, release) => game.throw(disc, release)
     :trade(given, taken) => game.trade(given, taken)
   }
+}
+
+// The game that comes of making these moves, one by one. It's none if any of them is refused.
+pub spec fn game_of(seed: Int, moves: [Move]) -> Game? {
+  last = moves.last() else return dealt(seed)
+  after_move(try game_of(seed, moves[..moves.size - 1]), last)
+}
+
+pub spec fn leads_to(seed: Int, moves: [Move], game: Game) -> Bool {
+  identical(game_of(seed, moves), some(game))
+}
+
+fn dealt(seed: Int) -> Game? { Game(seed) }
+
+pub fn after_move(take game: Game, move: Move) -> Game? {
+  play(edit game, move) catch _ { return none }
+  game
+}
+
+// However many moves are added to a journal, its game keeps the box and the flights that it had.
+pub proof fn later_moves_carry_over(seed: Int, moves: [Move], count: Int) {
+  require 0 <= count <= moves.size
+  claim if game_of(seed, moves) is some(later) {
+    game_of(seed, moves[..count]) is some(earlier) and carries_over(earlier, later)
+  }
+
+  if count < moves.size { later_moves_carry_over(seed, moves[..moves.size - 1], count) }
 }

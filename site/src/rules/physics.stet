@@ -48,7 +48,9 @@ pub fn launch_heading(hole: Hole, from: Spot, aim: Aim) -> F64 {
 // The first frame is the disc in the player's hand, and the last is where it comes to rest.
 pub fn fly(qualities: Qualities, hole: Hole, from: Spot, release: Release) -> List<Frame> {
   claim result.size > 0 and result[0].spot == from
-  claim every frame in result { if frame.touch == :water { is_wet(hole.pools, frame.spot) } }
+  claim every frame in result {
+    if frame.touch == :water { is_wet(hole.pools, frame.spot) }
+  }
 
   speed = 3.0 + 0.25 * F64(release.power)
   var body = Body {
