@@ -1,5 +1,8 @@
 import widgets/dialog
 import ./keys
+import ./rules/disc { fill_box }
+import ./rules/physics { fly }
+import ./rules/sitting { Sitting }
 import ./session
 import ./views/controls { Controls }
 import ./views/map { HoleMap }
@@ -11,6 +14,13 @@ import ./views/trade { HoleResult }
 
 // A game is never thrown away without asking.
 claim before session.start_over() { dialog.confirm returned true }
+
+// Otherwise, the page only replaces its game with the one that's saved.
+claim never uses Sitting.new except [session.start_over, session.open_saved_game, session.resume]
+
+// It can't deal a box to peek at, or try a throw that isn't in the journal.
+claim never uses fill_box except [Sitting.new]
+claim never uses fly except [Sitting.new, Sitting.make]
 
 view Page() {
   <main id="game" tabindex="-1" class="game light" on.keydown={keys.press(event)}>

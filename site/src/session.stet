@@ -2,25 +2,23 @@
 import storage
 import ./rules/aiming { first_guess }
 import ./rules/disc { DiscId }
-import ./rules/game { Game }
+import ./rules/game { Game, carries_over }
 import ./rules/hole { round_number }
-import ./rules/journal { Journal, Move, play }
+import ./rules/journal { Journal, Move }
 import ./rules/notes { flights_of, most_alike, tracing }
 import ./rules/physics { Release, launch_heading }
 import ./rules/scores { scorecard }
+import ./rules/sitting { Sitting, goes_on }
 import ./scene/playback { Playback }
 import ./sound
 
 live saved = storage.slot("journal", Journal { seed: 0 }, on.outside_change: resume())
 
-var history = @saved.found else new_journal()
-pub var game = Game(@history.seed)
-pub var in_hand: DiscId = @game.bag[0]
+var sitting = open_saved_game()
+pub live game = @sitting.shown
+pub var in_hand = last_thrown(@game)
 pub var release = guess_for(@game)
-
-// While a throw is being shown, its outcome waits here, so that nothing gives it away.
 pub var playback: Playback? = none
-var outcome: Game? = none
 
 pub live is_flying = @playback is not none
 pub live can_throw = not @is_flying and not @game.is_trade_due()
@@ -33,40 +31,51 @@ pub live flights = flights_of(@game.notebook, @in_hand)
 pub live traced = if @can_throw { most_alike(@flights, @release) } else { none }
 pub live traced_path = @traced.map(flight => tracing(flight, @game.lie.vector(), @heading)) else []
 
-task open_saved_game {
-  resume()
-
-  // A first visit is saved at once, so that a reload doesn't deal other discs.
-  if @saved.found is none { @saved.set(@history) }
+// A first visit is saved at once, so that a reload doesn't deal other discs.
+task save_first_visit {
+  if @saved.found is none { save() }
 }
 
 fn new_journal() -> Journal { Journal { seed: Random.below(1_000_000_000) } }
 
+fn open_saved_game() -> Sitting {
+  claim if @saved.found is some(found) { identical(result, Sitting(found)) }
+
+  Sitting(@saved.found else new_journal())
+}
+
+fn save() { @saved.set(@sitting.journal) }
+
 pub fn start_over() {
-  @history = new_journal()
-  @saved.set(@history)
-  replay_history()
+  @sitting = Sitting(new_journal())
+  save()
+  get_ready()
 }
 
 fn resume() {
-  if @saved.found is some(found) { @history = found }
-  replay_history()
+  claim if goes_on(old @sitting.journal, old (@saved.found else @sitting.journal)) {
+    carries_over(old @sitting.shown, @sitting.shown)
+  }
+
+  if @saved.found is some(found) { @sitting.resume(found) } else { @sitting.show_outcome() }
+  get_ready()
 }
 
-fn replay_history() {
-  @game = @history.replay()
-  (@playback, @outcome) = (none, none)
-  @in_hand = @game.notebook.last_where(flight => @game.bag.has(flight.disc))?.disc else @game.bag[0]
+fn get_ready() {
+  @playback = none
+  @in_hand = last_thrown(@game)
   @release = guess_for(@game)
 }
 
 // A move is saved before it's shown, so that a reload can't take back a bad throw.
-fn game_after(move: Move) -> Game? {
-  var after = copy @game
-  play(edit after, move) catch _ { return none }
-  @history.moves.push(move)
-  @saved.set(@history)
-  after
+fn make(move: Move) -> Bool {
+  @sitting.make(move) catch _ { return false }
+  save()
+  true
+}
+
+fn last_thrown(current: Game) -> DiscId {
+  current.notebook.last_where(flight => current.bag.has(flight.disc))?.disc else current.bag[0]
 }
 
 fn guess_for(current: Game) -> Release { first_guess(current.hole.to_basket(current.lie).length()) }
@@ -86,10 +95,8 @@ pub fn set_release(aim: Int? = none, power: Int? = none, tilt: Int? = none) {
 }
 
 pub fn throw() {
-  if not @can_throw { return }
-  after = game_after(:throw(@in_hand, @release)) else return
-  @playback = after.notebook.last().map(flight => Playback { flight })
-  @outcome = after
+  if not @can_throw or not make(:throw(@in_hand, @release)) { return }
+  @playback = @sitting.latest_flight().map(flight => Playback { flight })
   sound.play_release()
 }
 
@@ -103,13 +110,17 @@ pub fn pass_time(seconds: F64) {
 }
 
 pub fn finish_flight() {
-  @game = @outcome.take() else return
+  claim carries_over(old @sitting.shown, @sitting.shown)
+
+  if not @is_flying { return }
+  @sitting.show_outcome()
   @playback = none
   @release = guess_for(@game)
 }
 
 pub fn trade(given: DiscId, taken: DiscId) {
-  @game = game_after(:trade(given, taken)) else return
+  if @is_flying or not make(:trade(given, taken)) { return }
+  @sitting.show_outcome()
   @in_hand = taken
   @release = guess_for(@game)
 }
