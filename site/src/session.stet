@@ -69,6 +69,15 @@ fn get_ready() {
 
 // A move is saved before it's shown, so that a reload can't take back a bad throw.
 fn make(move: Move) -> Bool {
+  // A tab that was frozen hasn't heard of other tabs' moves, and would save over them. So it
+  // catches up instead, and drops this move, which was chosen for a game that has moved on.
+  known = copy @saved.found
+  @saved.read_again()
+  if @saved.found is not none and @saved.found != known {
+    resume()
+    return false
+  }
+
   @sitting.make(move) catch _ { return false }
   save()
   true

@@ -1,0 +1,106 @@
+import json
+import test_tabs { BrowserTab, css, open_tab }
+import ./helpers { full_round, game_after, open_game, sign }
+import ./rules/words { result_of }
+
+with test_tabs
+
+fn saved_journal(tab: BrowserTab) -> Journal {
+  json.decode<Journal>(tab.stored(:local, "journal") else "")
+}
+
+// As when a tab is frozen while another one saves.
+fn save_unheard(tab: BrowserTab, journal: Journal) {
+  tab.store(:local, "journal", json.encode(journal), is_heard: false)
+}
+
+fn expect_shown(tab: BrowserTab, model: Game) {
+  names = model.bag.map(disc => model.looks(disc).name())
+  expect tab.texts(css(".bag button")) == names and sign(tab)[1] == "{model.strokes}"
+  pocket = names.find(tab.texts(css(".page h2"))[0]) else panic("the disc in hand isn't in the bag")
+  noted = model.notebook.filter(flight => flight.disc == model.bag[pocket])
+  expect tab.texts(css(".page li span")).reversed() == noted.map(result_of)
+}
+
+fn make_on_page(tab: BrowserTab, model: Game, move: Move) {
+  match move {
+    :throw(disc, wanted) => {
+      tab.click(model.looks(disc).name())
+      tab.type("Aim", "{wanted.aim}")
+      tab.type("Power", "{wanted.power}")
+      tab.click("Throw")
+    }
+    :trade(given, taken) => {
+      tab.click("Open the lost box")
+      for disc in [given, taken] { tab.click("Choose {model.looks(disc).name()}") }
+      tab.click(css("dialog .primary"))
+    }
+  }
+}
+
+type Afterward = skip | reload | leave_flying
+
+test "two tabs that take turns, skip and reload keep to one game" {
+  set_time_limit(120s)
+  tabs = [open_game([]), open_tab("/")]
+  tabs[1].set_frame_rate(4)
+  var model = Game(1)
+
+  // Over the three runs, each move is followed by each thing that can come after it.
+  shift = each(0..3)
+  for i, tab_index in [0, 1, 1, 0, 0, 1, 0] {
+    (tab, afterward) = (tabs[tab_index], Afterward.all[(i + shift) % 3])
+    if tab.is_visible("Skip ahead") { tab.click("Skip ahead") }
+    make_on_page(tab, model, full_round[i])
+    if afterward == :reload { tab.reload() }
+    if afterward == :skip and tab.is_visible("Skip ahead") { tab.click("Skip ahead") }
+
+    next = game_after(full_round[..=i])
+    for open in tabs {
+      expect_shown(open, if open.is_visible("Skip ahead") { model } else { next })
+    }
+
+    expect saved_journal(tab) == Journal { seed: 1, moves: full_round[..=i] }
+    model = next
+  }
+}
+
+test "a tab that missed another's moves catches up, and doesn't save over them" {
+  played = each(0, 2)
+  tab = open_game(full_round[..played])
+  newer = Journal { seed: 1, moves: full_round[..4] }
+  save_unheard(tab, newer)
+  make_on_page(tab, game_after(full_round[..played]), full_round[played])
+  expect saved_journal(tab) == newer
+  expect_shown(tab, game_after(newer.moves))
+  helpers.throw(tab)
+  expect saved_journal(tab).moves.size == 5
+}
+
+test "a save that's erased or spoiled from outside takes nothing from an open tab" {
+  tab = open_game(full_round[..3])
+  tab.click("Throw")
+  tab.store(:local, "journal", each(none, some("spoiled")), is_heard: each(true, false))
+  if tab.is_visible("Skip ahead") { tab.click("Skip ahead") }
+  helpers.throw(tab)
+  expect saved_journal(tab).seed == 1 and saved_journal(tab).moves.size == 5
+}
+
+test "throws that couldn't be saved are saved with the next one that can" {
+  tab = open_game(full_round[..9])
+  tab.set_storage_full(true)
+  helpers.throw(tab)
+  helpers.throw(tab)
+  tab.set_storage_full(false)
+  helpers.throw(tab)
+  tab.reload()
+  expect sign(tab)[1] == "3" and saved_journal(tab).moves.size == 12
+}
+
+test "a first visit's box lasts through a reload, before any throw" {
+  tab = open_tab("/")
+  bag = tab.texts(css(".bag button"))
+  expect_shown(tab, Game(saved_journal(tab).seed))
+  tab.reload()
+  expect tab.texts(css(".bag button")) == bag
+}
