@@ -14,23 +14,31 @@ It's written in Stet, whose pages are experimental. It has only been tried in Ch
 
 ## The rules, and what's proved
 
-These are claims in site/src/rules/game.stet and water.stet. They cover calls that return, so they don't rule out a panic.
+The claims are in site/src/rules, with a few in session.stet and app.stet. They cover calls that return, so they don't rule out a panic. Those about the page rest on Stet's experimental model of one.
 
 - **The bag always holds exactly three different discs.** A trade swaps just the two that were chosen. After a basket, no throw is accepted until the trade is made.
-- **A disc's hidden qualities never change** during a game. Starting over deals a new box, and it's proved that the page asks first.
-- **The notebook holds only flights that really happened.** It starts empty, and only changes by gaining the flight of a disc in the bag, thrown from where the player stood, at the cost of a stroke. Every throw is noted. Drawing those flights is only tested.
-- **After a throw into water, play resumes from the last dry point crossed, with one penalty stroke.** Any other throw costs one stroke and is played from where it stopped, and nobody is ever left standing in water. Filling in the ground that was crossed, a centimeter at a time, is only tested, and so is telling wet ground from dry.
+- **A disc's hidden qualities never change** during a game. Starting over deals a new box, and the page asks first.
+- **The notebook holds only flights that really happened.** It starts empty, and only changes by gaining the flight of a disc in the bag, thrown from where the player stood, at the cost of a stroke. Every throw is noted. The flight that's picked for tracing is a noted one that touched nothing but the ground. Which flights each view is given, and how it draws them, is only tested.
+- **After a throw into water, play resumes from the last dry point crossed, with one penalty stroke.** Water is the inside of the hole's pools, and the ground crossed follows the flight to within a centimeter, with no gaps. Any other throw costs one stroke and is played from where it stopped, and nobody is ever left standing in water. A disc only sinks in water. That every penalty comes with a splash is only tested.
+- **The box and the notebook carry over** when a flight lands, and after a trade. A save is a seed and a list of moves, and loading a tab's own save gives the very same game. Taking up another tab's save keeps the box if it has the same seed, and every flight too if it only adds moves.
+
+That last proof stops at the browser's storage. It's only tested that each move is saved, and that a tab adds to the newest save. Moves can still be lost if storage is full or cleared, or if two tabs save within a few milliseconds. And no claim would stop new code in session.stet from keeping an old copy of the game and going back to it.
 
 ## What's only tested
 
-The physics, the holes, the notebook's figures and tracings, the scorecard's sums, the map, the controls and saving. A save is a seed and a list of moves, which are played again through the same rules. So a change to the physics or the holes changes saved games, and a test replays a whole round to catch that.
+- **The game:** the physics, the holes, the notebook's figures and cards, the scorecard's sums, the map and the controls.
+- **Tracings** lie where the same throw would go with nothing in its way.
+- **The canvas** is read back for the shore on every hole that has water, the disc and its trail through one flight, and one tracing. Those tests use the page's own camera, whose perspective is tested separately. The trees, the basket and the player have only been checked by eye.
+- **Old saves** are played again through today's rules, so a change to the box, the holes or the physics changes them. site/src/saves.tests pins a save of two rounds, and samples of all three that reach into later rounds.
 
-Apart from its perspective and two pixels, the canvas has only been checked by eye. The sounds run in the tests, but nobody has listened to them.
+The sounds run in the tests, but nobody has listened to them.
 
 ## Where the brief is silent
 
 - The ninth basket has its trade too, which matters for the next round.
 - A disc is in the water only if it comes down there or slides in. There's no out of bounds, wind or luck.
+- A flight that the basket or the water cut short isn't traced, since it doesn't show how far the throw goes.
+- All tabs share one game. A tab that has missed another's moves catches up at its next move, and that move isn't made.
 - Five of the box's sixteen discs are warped, and curve the opposite way to the rest.
 
 ## The code
