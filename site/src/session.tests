@@ -97,6 +97,17 @@ test "throws that couldn't be saved are saved with the next one that can" {
   expect sign(tab)[1] == "3" and saved_journal(tab).moves.size == 12
 }
 
+test "a tab whose save once failed doesn't save over another's moves" {
+  tab = open_game(full_round[..9])
+  tab.set_storage_full(true)
+  helpers.throw(tab)
+  tab.set_storage_full(false)
+  newer = Journal { seed: 1, moves: full_round[..20] }
+  tab.store(:local, "journal", json.encode(newer))
+  tab.click("Throw")
+  expect saved_journal(tab).moves.size >= 20
+}
+
 test "a first visit's box lasts through a reload, before any throw" {
   tab = open_tab("/")
   bag = tab.texts(css(".bag button"))
