@@ -108,6 +108,24 @@ test "a tab whose save once failed doesn't save over another's moves" {
   expect saved_journal(tab).moves.size >= 20
 }
 
+test "whatever a tab has missed or failed to save, its moves don't erase another's" {
+  set_time_limit(120s)
+  tab = open_game(full_round[..9])
+  tab.set_storage_full(each(false, true))
+  helpers.throw(tab)
+  tab.set_storage_full(false)
+
+  // The other tab has either played on or started over.
+  newer = each(Journal { seed: 1, moves: full_round[..18] }, Journal { seed: 2 })
+  tab.store(:local, "journal", json.encode(newer), is_heard: each(true, false))
+  for _ in 0..2 {
+    tab.click("Throw")
+    tab.press("escape")
+    expect saved_journal(tab).seed == newer.seed
+    expect saved_journal(tab).moves.starts_with(newer.moves)
+  }
+}
+
 test "a first visit's box lasts through a reload, before any throw" {
   tab = open_tab("/")
   bag = tab.texts(css(".bag button"))
