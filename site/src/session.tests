@@ -86,6 +86,13 @@ test "a save that's erased or spoiled from outside takes nothing from an open ta
   expect saved_journal(tab).seed == 1 and saved_journal(tab).moves.size == 5
 }
 
+test "opening a second tab doesn't throw away a game whose save has gone" {
+  tab = open_game(full_round[..9])
+  tab.store(:local, "journal", none)
+  _ = open_tab("/")
+  expect_shown(tab, game_after(full_round[..9]))
+}
+
 test "throws that couldn't be saved are saved with the next one that can" {
   tab = open_game(full_round[..9])
   tab.set_storage_full(true)
