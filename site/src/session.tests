@@ -1,5 +1,5 @@
 import json
-import test_tabs { BrowserTab, css, open_tab }
+import test_tabs { BrowserTab, css, open_blank_tab, open_tab }
 import ./helpers { full_round, game_after, open_game, sign }
 import ./rules/words { result_of }
 
@@ -93,6 +93,34 @@ test "opening a second tab doesn't throw away a game whose save has gone" {
   expect_shown(tab, game_after(full_round[..9]))
 }
 
+type Mishap = erased | spoiled | never_saved
+
+test "however a game came to be unsaved, a new tab joins it, and it's saved again" {
+  set_time_limit(120s)
+  mishap = each(Mishap.erased, :spoiled, :never_saved)
+  first = open_blank_tab()
+  first.set_storage_full(mishap == :never_saved)
+  first.visit("/")
+  helpers.throw(first)
+  bag = first.texts(css(".bag button"))
+  first.set_storage_full(false)
+  if mishap == :erased { first.store(:local, "journal", none) }
+  if mishap == :spoiled { first.store(:local, "journal", "spoiled") }
+
+  for tab in [first, open_tab("/")] {
+    expect tab.texts(css(".bag button")) == bag and sign(tab)[1] != "0"
+  }
+
+  expect saved_journal(first).moves.size == 1
+}
+
+test "starting over in one tab starts over in another" {
+  (first, second) = (open_game(full_round[..9]), open_tab("/"))
+  for button in ["Help", "Start over with a new box", "Start over"] { second.click(button) }
+  expect saved_journal(first).moves.is_empty()
+  expect_shown(first, Game(saved_journal(first).seed))
+}
+
 test "throws that couldn't be saved are saved with the next one that can" {
   tab = open_game(full_round[..9])
   tab.set_storage_full(true)
@@ -102,6 +130,16 @@ test "throws that couldn't be saved are saved with the next one that can" {
   helpers.throw(tab)
   tab.reload()
   expect sign(tab)[1] == "3" and saved_journal(tab).moves.size == 12
+}
+
+test "a game is saved again once full storage has been cleared" {
+  tab = open_game(full_round[..9])
+  tab.set_storage_full(true)
+  helpers.throw(tab)
+  tab.set_storage_full(false)
+  tab.store(:local, "journal", none)
+  helpers.throw(tab)
+  expect saved_journal(tab).moves.size == 11
 }
 
 test "a tab whose save once failed doesn't save over another's moves" {
