@@ -16,7 +16,7 @@ import ./views/trade { HoleResult }
 claim before session.start_over() { dialog.confirm returned true }
 
 // Otherwise, the page only replaces its game with the one that's saved.
-claim never uses Sitting.new except [session.start_over, session.open_saved_game, session.resume]
+claim never uses Sitting.new except [session.start_over, session.open_saved_game, session.catch_up]
 
 // It can't deal a box to peek at, or try a throw that isn't in the journal.
 claim never uses fill_box except [Sitting.new]

@@ -9,10 +9,11 @@ import ./rules/notes { flights_of, most_alike, tracing }
 import ./rules/physics { Release, launch_heading }
 import ./rules/scores { scorecard }
 import ./rules/sitting { Sitting, goes_on }
+import ./saving
 import ./scene/playback { Playback }
 import ./sound
 
-live saved = storage.slot("journal", Journal { seed: 0 }, on.outside_change: resume())
+live other_tabs = storage.watch(saving.journal_key, on.outside_change: _ = catch_up())
 
 var sitting = open_saved_game()
 pub live game = @sitting.shown
@@ -33,18 +34,18 @@ pub live traced_path = @traced.map(flight => tracing(flight, @game.lie.vector(),
 
 // A first visit is saved at once, so that a reload doesn't deal other discs.
 task save_first_visit {
-  if @saved.found is none { save() }
+  if saving.found is none { save() }
 }
 
 fn new_journal() -> Journal { Journal { seed: Random.below(1_000_000_000) } }
 
 fn open_saved_game() -> Sitting {
-  claim if @saved.found is some(found) { identical(result, Sitting(found)) }
+  claim if saving.found is some(found) { identical(result, Sitting(found)) }
 
-  Sitting(@saved.found else new_journal())
+  Sitting(saving.found else new_journal())
 }
 
-fn save() { @saved.set(@sitting.journal) }
+fn save() { saving.save(@sitting.journal) }
 
 pub fn start_over() {
   @sitting = Sitting(new_journal())
@@ -52,12 +53,24 @@ pub fn start_over() {
   get_ready()
 }
 
-fn resume() {
-  claim if goes_on(old @sitting.journal, old (@saved.found else @sitting.journal)) {
-    carries_over(old @sitting.shown, @sitting.shown)
+// Returns true if another tab's save has replaced the game.
+fn catch_up() -> Bool {
+  claim before resume(found) { last saving.look_for_news returned saving.News.game(found) }
+
+  news = saving.look_for_news()
+  match news {
+    :nothing => {}
+    :first_deal => save()
+    :game(found) => resume(found)
   }
 
-  if @saved.found is some(found) { @sitting.resume(found) } else { @sitting.show_outcome() }
+  news is :game(_)
+}
+
+fn resume(found: Journal) {
+  claim if goes_on(old @sitting.journal, found) { carries_over(old @sitting.shown, @sitting.shown) }
+
+  @sitting.resume(found)
   get_ready()
 }
 
@@ -71,13 +84,7 @@ fn get_ready() {
 fn make(move: Move) -> Bool {
   // A tab that was frozen hasn't heard of other tabs' moves, and would save over them. So it
   // catches up instead, and drops this move, which was chosen for a game that has moved on.
-  known = copy @saved.found
-  @saved.read_again()
-  if @saved.found is not none and @saved.found != known {
-    resume()
-    return false
-  }
-
+  if catch_up() { return false }
   @sitting.make(move) catch _ { return false }
   save()
   true

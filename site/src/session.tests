@@ -147,10 +147,10 @@ test "a tab whose save once failed doesn't save over another's moves" {
   tab.set_storage_full(true)
   helpers.throw(tab)
   tab.set_storage_full(false)
-  newer = Journal { seed: 1, moves: full_round[..20] }
+  newer = Journal { seed: 1, moves: full_round[..18] }
   tab.store(:local, "journal", json.encode(newer))
   tab.click("Throw")
-  expect saved_journal(tab).moves.size >= 20
+  expect saved_journal(tab).moves.size == 19
 }
 
 test "whatever a tab has missed or failed to save, its moves don't erase another's" {

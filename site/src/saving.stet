@@ -1,0 +1,32 @@
+// Keeps the journal in the browser, where all tabs share it.
+import json
+import storage
+import ./rules/journal { Journal }
+
+pub const journal_key = "journal"
+
+live slot = storage.slot(journal_key, Journal { seed: 0 })
+pub live found = @slot.found
+
+// The save, as this tab last saw it.
+var seen = read_save()
+
+// The slot can't be asked. It misses what's saved while the tab is frozen, and all that's saved
+// after a save of its own has failed.
+fn read_save() -> Journal? { json.try_decode<Journal>(try Storage.get(:local, journal_key)) }
+
+pub fn save(journal: Journal) {
+  @slot.set(journal)
+  @seen = read_save()
+}
+
+// A tab that finds no save deals a new box, unaware of any game that's open in another.
+pub type News = nothing | first_deal | game(Journal)
+
+// What other tabs have saved since this one last looked.
+pub fn look_for_news() -> News {
+  before = replace(edit @seen, read_save())
+  journal = @seen else return :nothing
+  if journal == before { return :nothing }
+  if before is none and journal.moves.is_empty() { :first_deal } else { :game(journal) }
+}
