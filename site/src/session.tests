@@ -178,3 +178,10 @@ test "a first visit's box lasts through a reload, before any throw" {
   tab.reload()
   expect tab.texts(css(".bag button")) == bag
 }
+
+// A test can't kill the browser. Stet puts back what a crash takes from :unsent, and nothing else.
+test "a throw is saved where it outlasts a crash" {
+  tab = open_game(full_round[..3])
+  tab.click("Throw")
+  expect json.try_decode<Journal>(tab.stored(:unsent, "journal") else "")?.moves.size == 4
+}
