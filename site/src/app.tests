@@ -40,7 +40,7 @@ test "two tabs share one game, even when one throws while the other's disc is in
 test "a save that can't be read gives a new game" {
   tab = open_game([])
   throw(tab)
-  tab.store(:local, "journal", `{"seed":1,"moves":[{"throw":[99,{"power":500}]}]}`)
+  tab.store(:unsent, "journal", `{"seed":1,"moves":[{"throw":[99,{"power":500}]}]}`)
   tab.reload()
   expect sign(tab) == ["3", "0", "56 m"]
 }

@@ -4,7 +4,8 @@ import ./rules/game { Game }
 import ./rules/journal { Journal, Move }
 import ./rules/physics { Release }
 
-// Opens the page on the box with seed 1, after these moves.
+// Opens the page on the box with seed 1, after these moves. They're stored as an earlier release
+// would have, since a test can't reach :unsent before the page has loaded.
 pub fn open_game(moves: List<Move>) -> BrowserTab {
   tab = open_blank_tab()
   tab.set_frame_rate(4)

@@ -1,19 +1,27 @@
 // Keeps the journal in the browser, where all tabs share it.
 import json
+import page
 import storage
 import ./rules/journal { Journal }
 
 pub const journal_key = "journal"
 
-live slot = storage.slot(journal_key, Journal { seed: 0 })
-pub live found = @slot.found
+// This is the only area that outlasts a crash.
+const area = page.StorageArea.unsent
+
+live slot = storage.slot(journal_key, Journal { seed: 0 }, area: area)
+pub live is_empty = @slot.found is none
+
+// Earlier releases saved here.
+live old_slot = storage.slot(journal_key, Journal { seed: 0 }, area: :local)
+pub live found = if @is_empty { @old_slot.found } else { @slot.found }
 
 // The save, as this tab last saw it.
 var seen = read_save()
 
 // The slot can't be asked. It misses what's saved while the tab is frozen, and all that's saved
 // after a save of its own has failed.
-fn read_save() -> Journal? { json.try_decode<Journal>(try Storage.get(:local, journal_key)) }
+fn read_save() -> Journal? { json.try_decode<Journal>(try Storage.get(area, journal_key)) }
 
 pub fn save(journal: Journal) {
   @slot.set(journal)

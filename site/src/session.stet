@@ -34,7 +34,7 @@ pub live traced_path = @traced.map(flight => tracing(flight, @game.lie.vector(),
 
 // A first visit is saved at once, so that a reload doesn't deal other discs.
 task save_first_visit {
-  if saving.found is none { save() }
+  if saving.is_empty { save() }
 }
 
 fn new_journal() -> Journal { Journal { seed: Random.below(1_000_000_000) } }

@@ -6,12 +6,12 @@ import ./rules/words { result_of }
 with test_tabs
 
 fn saved_journal(tab: BrowserTab) -> Journal {
-  json.decode<Journal>(tab.stored(:local, "journal") else "")
+  json.decode<Journal>(tab.stored(:unsent, "journal") else "")
 }
 
 // As when a tab is frozen while another one saves.
 fn save_unheard(tab: BrowserTab, journal: Journal) {
-  tab.store(:local, "journal", json.encode(journal), is_heard: false)
+  tab.store(:unsent, "journal", json.encode(journal), is_heard: false)
 }
 
 fn expect_shown(tab: BrowserTab, model: Game) {
@@ -80,7 +80,7 @@ test "a tab that missed another's moves catches up, and doesn't save over them" 
 test "a save that's erased or spoiled from outside takes nothing from an open tab" {
   tab = open_game(full_round[..3])
   tab.click("Throw")
-  tab.store(:local, "journal", each(none, some("spoiled")), is_heard: each(true, false))
+  tab.store(:unsent, "journal", each(none, some("spoiled")), is_heard: each(true, false))
   if tab.is_visible("Skip ahead") { tab.click("Skip ahead") }
   helpers.throw(tab)
   expect saved_journal(tab).seed == 1 and saved_journal(tab).moves.size == 5
@@ -88,7 +88,7 @@ test "a save that's erased or spoiled from outside takes nothing from an open ta
 
 test "opening a second tab doesn't throw away a game whose save has gone" {
   tab = open_game(full_round[..9])
-  tab.store(:local, "journal", none)
+  tab.store(:unsent, "journal", none)
   _ = open_tab("/")
   expect_shown(tab, game_after(full_round[..9]))
 }
@@ -104,8 +104,8 @@ test "however a game came to be unsaved, a new tab joins it, and it's saved agai
   helpers.throw(first)
   bag = first.texts(css(".bag button"))
   first.set_storage_full(false)
-  if mishap == :erased { first.store(:local, "journal", none) }
-  if mishap == :spoiled { first.store(:local, "journal", "spoiled") }
+  if mishap == :erased { first.store(:unsent, "journal", none) }
+  if mishap == :spoiled { first.store(:unsent, "journal", "spoiled") }
 
   for tab in [first, open_tab("/")] {
     expect tab.texts(css(".bag button")) == bag and sign(tab)[1] != "0"
@@ -137,7 +137,7 @@ test "a game is saved again once full storage has been cleared" {
   tab.set_storage_full(true)
   helpers.throw(tab)
   tab.set_storage_full(false)
-  tab.store(:local, "journal", none)
+  tab.store(:unsent, "journal", none)
   helpers.throw(tab)
   expect saved_journal(tab).moves.size == 11
 }
@@ -148,7 +148,7 @@ test "a tab whose save once failed doesn't save over another's moves" {
   helpers.throw(tab)
   tab.set_storage_full(false)
   newer = Journal { seed: 1, moves: full_round[..18] }
-  tab.store(:local, "journal", json.encode(newer))
+  tab.store(:unsent, "journal", json.encode(newer))
   tab.click("Throw")
   expect saved_journal(tab).moves.size == 19
 }
@@ -162,7 +162,7 @@ test "whatever a tab has missed or failed to save, its moves don't erase another
 
   // The other tab has either played on or started over.
   newer = each(Journal { seed: 1, moves: full_round[..18] }, Journal { seed: 2 })
-  tab.store(:local, "journal", json.encode(newer), is_heard: each(true, false))
+  tab.store(:unsent, "journal", json.encode(newer), is_heard: each(true, false))
   for _ in 0..2 {
     tab.click("Throw")
     tab.press("escape")
@@ -183,5 +183,16 @@ test "a first visit's box lasts through a reload, before any throw" {
 test "a throw is saved where it outlasts a crash" {
   tab = open_game(full_round[..3])
   tab.click("Throw")
-  expect json.try_decode<Journal>(tab.stored(:unsent, "journal") else "")?.moves.size == 4
+  expect saved_journal(tab).moves.size == 4
+}
+
+test "an earlier release's save is taken up, but never over a newer one" {
+  tab = open_blank_tab()
+  tab.store(:local, "journal", json.encode(Journal { seed: 1, moves: full_round[..3] }))
+  tab.visit("/")
+  expect saved_journal(tab).moves == full_round[..3]
+  tab.click("Throw")
+  tab.reload()
+  expect_shown(tab, game_after(saved_journal(tab).moves))
+  expect sign(tab)[1] == "1"
 }
