@@ -196,3 +196,16 @@ test "an earlier release's save is taken up, but never over a newer one" {
   expect_shown(tab, game_after(saved_journal(tab).moves))
   expect sign(tab)[1] == "1"
 }
+
+fn is_kept(tab: BrowserTab, text: Str) -> Bool {
+  tab.stored_keys(:unsent).any(key => tab.stored(:unsent, key) == text)
+}
+
+test "the moves after a refused one aren't erased" {
+  tab = open_game([])
+  text =
+    json.encode(Journal { seed: 1, moves: full_round[..4] + [Move.trade(1, 2)] + full_round[4..] })
+  tab.store(:unsent, "journal", text)
+  helpers.throw(tab)
+  expect is_kept(tab, text)
+}
