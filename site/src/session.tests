@@ -72,6 +72,7 @@ test "a tab that missed another's moves catches up, and doesn't save over them" 
   save_unheard(tab, newer)
   make_on_page(tab, game_after(full_round[..played]), full_round[played])
   expect saved_journal(tab) == newer
+  expect tab.has_text(css(".toast"), "that move wasn't made")
   expect_shown(tab, game_after(newer.moves))
   helpers.throw(tab)
   expect saved_journal(tab).moves.size == 5
@@ -208,4 +209,32 @@ test "the moves after a refused one aren't erased" {
   tab.store(:unsent, "journal", text)
   helpers.throw(tab)
   expect is_kept(tab, text)
+}
+
+test "whatever is wrong with a save, the player is told, and its text is kept" {
+  set_time_limit(120s)
+  with_refusal = each(none, some(0), some(2), some(33))
+  text = match with_refusal {
+    none => `{"seed":1,"moves":[{"throw":[99,{"power":500}]}]}`
+    some(at) => {
+      var moves = copy full_round
+      moves.insert(at, :trade(1, 2))
+      json.encode(Journal { seed: 1, moves })
+    }
+  }
+
+  tab = open_game([])
+  tab.store(:unsent, "journal", text, is_heard: false)
+  tab.reload()
+  expect tab.count(css(".toast")) == 1
+  tab.click("Dismiss")
+  if tab.is_visible("Open the lost box") {
+    make_on_page(tab, game_after(full_round[..2]), full_round[2])
+  } else {
+    helpers.throw(tab)
+  }
+
+  tab.reload()
+  expect is_kept(tab, text) and tab.stored(:unsent, "journal") != text
+  expect tab.count(css(".toast")) == 0
 }
