@@ -1,4 +1,5 @@
 import widgets/dialog
+import widgets/toasts
 import ./keys
 import ./rules/disc { fill_box }
 import ./rules/physics { fly }
@@ -42,6 +43,7 @@ view Page() {
       <Toolbar/>
       <Bag/>
       <OpenPage/>
+      <toasts.ToastList/>
     </div>
     <dialog.ConfirmDialog/>
   </main>

@@ -14,7 +14,14 @@ pub live is_empty = @slot.found is none
 
 // Earlier releases saved here.
 live old_slot = storage.slot(journal_key, Journal { seed: 0 }, area: :local)
-pub live found = if @is_empty { @old_slot.found } else { @slot.found }
+live uses_old_slot = @is_empty and not @slot.is_unreadable
+
+pub live found = if @uses_old_slot { @old_slot.found } else { @slot.found }
+pub live is_unreadable = if @uses_old_slot { @old_slot.is_unreadable } else { @slot.is_unreadable }
+
+// The last save that was cut short at a refused move, whole, so that a later release can mend it.
+// A slot does the same by itself for a save that it can't read.
+live uncut_slot = storage.slot("journal.uncut", Journal { seed: 0 }, area: area)
 
 // The save, as this tab last saw it.
 var seen = read_save()
@@ -24,6 +31,11 @@ var seen = read_save()
 fn read_save() -> Journal? { json.try_decode<Journal>(try Storage.get(area, journal_key)) }
 
 pub fn save(journal: Journal) {
+  if @seen is some(before) and before.seed == journal.seed
+      and not journal.moves.starts_with(before.moves) {
+    @uncut_slot.set(before)
+  }
+
   @slot.set(journal)
   @seen = read_save()
 }

@@ -1,5 +1,6 @@
 // The state of play, and all that the controls can do to it.
 import storage
+import widgets/toasts
 import ./rules/aiming { first_guess }
 import ./rules/disc { DiscId }
 import ./rules/game { Game, carries_over }
@@ -32,9 +33,22 @@ pub live flights = flights_of(@game.notebook, @in_hand)
 pub live traced = if @can_throw { most_alike(@flights, @release) } else { none }
 pub live traced_path = @traced.map(flight => tracing(flight, @game.lie.vector(), @heading)) else []
 
-// A first visit is saved at once, so that a reload doesn't deal other discs.
-task save_first_visit {
+task settle_in {
+  if saving.is_unreadable {
+    warn("Your saved game couldn't be read, so this is a new one.")
+  }
+
+  if saving.found is some(found) { warn_if_cut(found) }
+
+  // A first visit is saved at once, so that a reload doesn't deal other discs.
   if saving.is_empty { save() }
+}
+
+fn warn(text: Str) { toasts.show(text, kind: :warning, duration: 0s) }
+
+fn warn_if_cut(found: Journal) {
+  if @sitting.journal == found { return }
+  warn("Part of your saved game couldn't be played again, so it goes on from before that.")
 }
 
 fn new_journal() -> Journal { Journal { seed: Random.below(1_000_000_000) } }
@@ -71,6 +85,7 @@ fn resume(found: Journal) {
   claim if goes_on(old @sitting.journal, found) { carries_over(old @sitting.shown, @sitting.shown) }
 
   @sitting.resume(found)
+  warn_if_cut(found)
   get_ready()
 }
 
@@ -84,7 +99,11 @@ fn get_ready() {
 fn make(move: Move) -> Bool {
   // A tab that was frozen hasn't heard of other tabs' moves, and would save over them. So it
   // catches up instead, and drops this move, which was chosen for a game that has moved on.
-  if catch_up() { return false }
+  if catch_up() {
+    toasts.show("The game has moved on in another tab, so that move wasn't made.")
+    return false
+  }
+
   @sitting.make(move) catch _ { return false }
   save()
   true

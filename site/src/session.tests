@@ -89,6 +89,7 @@ test "a save that's erased or spoiled from outside takes nothing from an open ta
 
 test "opening a second tab doesn't throw away a game whose save has gone" {
   tab = open_game(full_round[..9])
+  tab.store(:local, "journal", none)
   tab.store(:unsent, "journal", none)
   _ = open_tab("/")
   expect_shown(tab, game_after(full_round[..9]))
@@ -213,7 +214,7 @@ test "the moves after a refused one aren't erased" {
 
 test "whatever is wrong with a save, the player is told, and its text is kept" {
   set_time_limit(120s)
-  with_refusal = each(none, some(0), some(2), some(33))
+  with_refusal = each(none, some(0), some(2), some(full_round.size))
   text = match with_refusal {
     none => `{"seed":1,"moves":[{"throw":[99,{"power":500}]}]}`
     some(at) => {
