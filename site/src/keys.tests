@@ -1,5 +1,5 @@
 import test_tabs { css }
-import ./helpers { open_game, settings, sign }
+import ./helpers { open_game, settings, sign, throw }
 
 with test_tabs
 
@@ -28,4 +28,19 @@ test "Space throws after a disc was picked with the mouse, and Escape skips afte
   tab.click("Throw")
   tab.press("escape")
   expect sign(tab)[1] == "2"
+}
+
+test "Space throws after a flight was skipped" {
+  tab = open_game([])
+  throw(tab)
+  tab.press("space")
+  expect tab.is_visible("Skip ahead")
+}
+
+test "Space throws after the scores were opened and closed with the mouse" {
+  tab = open_game([])
+  tab.click("Scores")
+  tab.click("Close")
+  tab.press("space")
+  expect tab.is_visible("Skip ahead")
 }
