@@ -1,5 +1,6 @@
 import test_tabs { css }
 import ./helpers { open_game, settings, sign, throw }
+import ./rules/physics { Release }
 
 with test_tabs
 
@@ -41,6 +42,42 @@ test "Space throws after the scores were opened and closed with the mouse" {
   tab = open_game([])
   tab.click("Scores")
   tab.click("Close")
+  tab.press("space")
+  expect tab.is_visible("Skip ahead")
+}
+
+// Each of these is a way to get from one throw to the next with the mouse.
+const errands: List<List<Text>> = [
+  ["Throw", "Skip ahead"],
+  ["Lilac Wren"],
+  [css(".page li button")],
+  [css(".map")],
+  ["Mute"],
+  ["Dismiss"],
+  ["All notes", "Close"],
+  ["Scores", "Close"],
+  ["Help", "Close"],
+  ["Help", "Start over with a new box", "Cancel", "Close"],
+  ["Help", "Start over with a new box", "Start over"],
+]
+
+test "Space throws after whatever was done with the mouse" {
+  set_time_limit(120s)
+
+  // The refused trade brings up a toast to dismiss.
+  tab = open_game([:throw(0, Release { power: 20 }), :trade(1, 2)])
+  for target in errands[each(0..errands.size)] { tab.click(target) }
+  tab.press("space")
+  expect tab.is_visible("Skip ahead")
+}
+
+test "Escape gives a dialog's focus back to its button, unless the mouse opened it" {
+  tab = open_game([])
+  tab.press_in("Scores", "enter")
+  tab.press("escape")
+  expect tab.is_focused("Scores")
+  tab.click("Help")
+  tab.press("escape")
   tab.press("space")
   expect tab.is_visible("Skip ahead")
 }
