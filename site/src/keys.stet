@@ -33,7 +33,8 @@ pub fn press(event: KeyEvent) {
   }
 }
 
-// Lets Space press a button that has the focus, and not throw.
+// Lets Space press a button that has the focus, and not throw. If that button is removed, the focus
+// falls to the element that has this handler, and there's nothing left to press.
 pub fn keep_space(event: KeyEvent) {
-  if event.key == " " { event.stop_propagation() }
+  if event.key == " " and not event.target_is_self { event.stop_propagation() }
 }

@@ -13,17 +13,27 @@ type Opened = nothing | notebook | scorecard | help
 
 pub view Toolbar() {
   var opened = Opened.nothing
+  var was_clicked = false
 
-  fn close() { @opened = :nothing }
+  fn open(leaf: Opened, click: PointerEvent) {
+    @opened = leaf
+    @was_clicked = click.click_count > 0
+  }
+
+  // A dialog hands the focus back to its button. After a click, Space should go on throwing.
+  fn close() {
+    @opened = :nothing
+    if @was_clicked { Window.focus("game") }
+  }
 
   <div class="toolbar">
-    <button class="ghost small" on.click={@opened = :notebook}>
+    <button class="ghost small" on.click={open(:notebook, event)}>
       <Icon name={icons.notebook}/>"All notes"
     </button>
-    <button class="ghost small" on.click={@opened = :scorecard}>
+    <button class="ghost small" on.click={open(:scorecard, event)}>
       <Icon name={icons.flag}/>"Scores"
     </button>
-    <button class="ghost small" on.click={@opened = :help}>
+    <button class="ghost small" on.click={open(:help, event)}>
       <Icon name={icons.signpost}/>"Help"
     </button>
     <button
