@@ -1,5 +1,7 @@
+import json
 import test_tabs { BrowserTab, css, open_tab }
-import ../helpers { open_game, sign, throw, to_the_green }
+import ../helpers { full_round, open_game, sign, throw, to_the_green }
+import ../rules/journal { Journal }
 
 with test_tabs
 
@@ -43,4 +45,16 @@ test "a trade in another tab closes this one's box" {
   second.click("Trade Lemon Rocket for Blush Bolt")
   expect first.count(css("dialog")) == 0
   expect first.texts(css(".bag button")) == ["Blush Bolt", "Cherry Fish", "Lilac Wren"]
+}
+
+test "a tab that catches up to a later basket doesn't offer the old trade" {
+  tab = open_game(full_round[..2])
+  for button in ["Open the lost box", "Choose Lemon Rocket", "Choose Blush Bolt"] {
+    tab.click(button)
+  }
+
+  later = Journal { seed: 1, moves: full_round[..5] }
+  tab.store(:unsent, "journal", json.encode(later), is_heard: false)
+  tab.click("Trade Lemon Rocket for Blush Bolt")
+  expect not tab.is_visible("Trade Lemon Rocket for Blush Bolt")
 }
