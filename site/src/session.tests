@@ -239,3 +239,29 @@ test "whatever is wrong with a save, the player is told, and its text is kept" {
   expect is_kept(tab, text) and tab.stored(:unsent, "journal") != text
   expect tab.count(css(".toast")) == 0
 }
+
+type Unfinished = drag | choice | round_up
+
+test "nothing that was half done carries into a game that another tab has moved on" {
+  set_time_limit(120s)
+  (unfinished, played, later) = each(
+    (Unfinished.drag, 0, Journal { seed: 1, moves: full_round[..1] }),
+    (Unfinished.drag, 0, Journal { seed: 2 }),
+    (Unfinished.choice, 2, Journal { seed: 1, moves: full_round[..5] }),
+    (Unfinished.round_up, 31, Journal { seed: 1, moves: full_round[..2] }),
+  )
+  tab = open_game(full_round[..played])
+  match unfinished {
+    :drag => {
+      tab.point_at(css("canvas"), 400.0, 200.0)
+      tab.pointer_down()
+      tab.point_at(css("canvas"), 400.0, 400.0)
+    }
+    :choice => for button in ["Open the lost box", "Choose Cherry Fish"] { tab.click(button) }
+    :round_up => tab.click("Add up the round")
+  }
+
+  tab.store(:unsent, "journal", json.encode(later))
+  if unfinished == :drag { tab.pointer_up() }
+  expect saved_journal(tab) == later and tab.screen() == open_tab("/").screen()
+}
