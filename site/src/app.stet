@@ -29,7 +29,7 @@ view Page() {
       <Stage key={session.game.hole_index}/>
       <HoleSign/>
       <HoleMap/>
-      if session.game.is_trade_due() { <HoleResult/> } else { <Caption/> }
+      if session.game.is_trade_due() { <HoleResult key={session.turn}/> } else { <Caption/> }
     </section>
     <Controls/>
     // A click gives the focus back to the game, so that Space goes on throwing.

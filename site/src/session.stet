@@ -22,6 +22,9 @@ pub var in_hand = last_thrown(@game)
 pub var release = guess_for(@game)
 pub var playback: Playback? = none
 
+// This changes with every move, in any tab. A drag or a choice belongs to one turn.
+pub live turn = (@sitting.journal.seed, @sitting.journal.moves.size)
+
 pub live is_flying = @playback is not none
 pub live can_throw = not @is_flying and not @game.is_trade_due()
 pub live round = round_number(@game.hole_index)

@@ -16,9 +16,9 @@ var grip: Grip? = none
 
 pub live is_taut = @grip?.is_taut else false
 
-// A throw by the keyboard ends a drag, or letting go would throw again.
+// A throw by the keyboard or in another tab ends a drag, or letting go would throw again.
 task drop_grip {
-  run while not session.can_throw
+  restart on session.turn
 
   @grip = none
 }
