@@ -80,3 +80,10 @@ test "a summary tells only what has been seen" {
   expect summary([hard, soft])
     == "Longest: {meters_flown(hard)} m at 100%. It banked right, then faded left."
 }
+
+test "a disc that hit a trunk at once isn't said to fly straight" {
+  flight = Flight(0, steady, obstacle_course, tee, Release { aim: -45, power: 52 })
+  expect obstacle(flight) == :trunk
+  expect summary([flight])
+    == "Longest: {meters_flown(flight)} m at 52%. It was stopped too soon to show its curve."
+}
