@@ -87,3 +87,25 @@ test "a disc that hit a trunk at once isn't said to fly straight" {
   expect summary([flight])
     == "Longest: {meters_flown(flight)} m at 52%. It was stopped too soon to show its curve."
 }
+
+fn shape_told(flight: Flight) -> Text { summary([flight]).cut_text("%. ").1 else "" }
+
+test "a summary tells of the curve that the throw has on open grass, or says that it was stopped" {
+  var stopped_count = 0
+  for aim in [-90, -45, 0, 45, 90] {
+    for tilt in [-40, 0, 40] {
+      for power in 1..=100 {
+        release = Release { aim, power, tilt }
+        flight = Flight(0, steady, obstacle_course, tee, release)
+        if shape_told(flight).contains("stopped") {
+          expect obstacle(flight) is not none or flight.end().touch == :basket
+          stopped_count += 1
+        } else {
+          expect shape_told(flight) == shape_told(thrown(release))
+        }
+      }
+    }
+  }
+
+  expect stopped_count > 100
+}
