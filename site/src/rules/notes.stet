@@ -71,6 +71,12 @@ pub fn rolls(flight: Flight) -> (Int, Int)? {
   (try changes.first(), try changes.last())
 }
 
+// It met a tree or the basket before it came down, so the rest of its curve wasn't seen.
+pub fn was_stopped(flight: Flight) -> Bool {
+  first = flight.path.first_where(frame => frame.touch != :air) else return false
+  first.touch is not :ground | :water
+}
+
 // Nothing turned it aside, and neither the basket nor the water cut it short.
 fn is_clean(flight: Flight) -> Bool { flight.path.all(frame => frame.touch is :air | :ground) }
 

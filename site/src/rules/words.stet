@@ -2,7 +2,7 @@
 import ./flight { Flight }
 import ./game { Game }
 import ./geometry { rounded }
-import ./notes { meters_flown, meters_right_of_aim, obstacle, rolls }
+import ./notes { meters_flown, meters_right_of_aim, obstacle, rolls, was_stopped }
 import ./physics { Release }
 
 table golf_term(over_par: Int) -> Str {
@@ -74,9 +74,11 @@ pub fn result_of(flight: Flight) -> Text {
 pub fn summary(flights: [Flight]) -> Text {
   longest = flights.max_by(meters_flown) else return "Never thrown. Who knows?"
   shape = match rolls(longest) {
-    none => "It held its line."
-    some((first, last)) if side(first) == side(last) => "It only leaned {side(last)}."
-    some((first, last)) => "It banked {side(first)}, then faded {side(last)}."
+    some((first, last)) if side(first) != side(last) =>
+      "It banked {side(first)}, then faded {side(last)}."
+    some((_, last)) if was_stopped(longest) => "It leaned {side(last)} until it was stopped."
+    some((_, last)) => "It only leaned {side(last)}."
+    none => "It was stopped too soon to show its curve."
   }
 
   "Longest: {meters_flown(longest)} m at {longest.release.power}%. {shape}"
