@@ -1,7 +1,13 @@
+import random
 import test_tabs { BrowserTab, css }
 import ../helpers { full_round, game_after, open_game }
+import ../rules/disc { fill_box }
+import ../rules/geometry { at }
+import ../rules/hole { Hole, tee }
 import ../rules/journal { Move }
+import ../rules/layouts { Layout }
 import ../rules/physics { Release }
+import ../rules/tree { Tree }
 
 with test_tabs
 
@@ -24,4 +30,26 @@ test "a drive that bounces back past the player stays on the chart" {
   flight = game_after(moves).notebook.last() else panic("it was thrown")
   expect sketch(flight).any(point => point.y < -5.0)
   expect fits(flight, view_box(open_game(moves)))
+}
+
+test "the longest, the widest and the hardest rebounds of every disc stay on the chart" {
+  set_time_limit(120s)
+  box = view_box(open_game([]))
+  meadow = Layout { name: "Meadow", par: 3, bends: [at(0.0, 500.0)], half_width: 50.0 }
+  var holes: List<Hole> = [Hole.without_woods(meadow)]
+  for meters in [0.5, 1.0, 1.5, 2.0, 3.0] {
+    oak = Tree { place: at(0.0, meters), species: :oak, height: 12.0 }
+    holes.push(Hole.without_woods(Layout { ..meadow, sentries: [oak] }))
+  }
+
+  for seed in 0..4 {
+    var rng = random.new(seed)
+    for disc in fill_box(edit rng) {
+      for hole in holes {
+        for tilt in -40..=40 by 10 {
+          expect fits(Flight(0, disc.qualities, hole, tee, Release { power: 100, tilt }), box)
+        }
+      }
+    }
+  }
 }
