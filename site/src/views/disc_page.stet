@@ -40,7 +40,7 @@ pub fn svg_points(points: [Vector]) -> Text {
 pub view Chart(looks: Looks, flights: [Flight], marked: Flight? = none) {
   <svg
     class="chart"
-    viewBox="-60 -104 120 108"
+    viewBox="-60 -104 120 113"
     role="img"
     aria-label="{flights.size.with_noun("flight", "flights")} of {looks.name()}"
   >
