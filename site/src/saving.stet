@@ -16,7 +16,6 @@ pub live is_empty = @slot.found is none
 live old_slot = storage.slot(journal_key, Journal { seed: 0 }, area: :local)
 live uses_old_slot = @is_empty and not @slot.is_unreadable
 
-pub live found = if @uses_old_slot { @old_slot.found } else { @slot.found }
 pub live is_unreadable = if @uses_old_slot { @old_slot.is_unreadable } else { @slot.is_unreadable }
 
 // The last save that was cut short at a refused move, whole, so that a later release can mend it.
@@ -30,8 +29,13 @@ var seen = read_save()
 // after a save of its own has failed.
 fn read_save() -> Journal? { json.try_decode<Journal>(try Storage.get(area, journal_key)) }
 
+pub fn load() -> Journal? {
+  if @uses_old_slot { @old_slot.found } else { @slot.found }
+}
+
 pub fn save(journal: Journal) {
-  if @seen is some(before) and before.seed == journal.seed
+  if @seen is some(before)
+      and before.seed == journal.seed
       and not journal.moves.starts_with(before.moves) {
     @uncut_slot.set(before)
   }

@@ -41,7 +41,7 @@ task settle_in {
     warn("Your saved game couldn't be read, so this is a new one.")
   }
 
-  if saving.found is some(found) { warn_if_cut(found) }
+  if saving.load() is some(found) { warn_if_cut(found) }
 
   // A first visit is saved at once, so that a reload doesn't deal other discs.
   if saving.is_empty { save() }
@@ -57,9 +57,9 @@ fn warn_if_cut(found: Journal) {
 fn new_journal() -> Journal { Journal { seed: Random.below(1_000_000_000) } }
 
 fn open_saved_game() -> Sitting {
-  claim if saving.found is some(found) { identical(result, Sitting(found)) }
+  claim after saving.load() returned some(found) { identical(result, Sitting(found)) }
 
-  Sitting(saving.found else new_journal())
+  Sitting(saving.load() else new_journal())
 }
 
 fn save() { saving.save(@sitting.journal) }
@@ -78,7 +78,10 @@ fn catch_up() -> Bool {
   match news {
     :nothing => {}
     :first_deal => save()
-    :game(found) => resume(found)
+    :game(found) => {
+      resume(found)
+      warn_if_cut(found)
+    }
   }
 
   news is :game(_)
@@ -88,7 +91,6 @@ fn resume(found: Journal) {
   claim if goes_on(old @sitting.journal, found) { carries_over(old @sitting.shown, @sitting.shown) }
 
   @sitting.resume(found)
-  warn_if_cut(found)
   get_ready()
 }
 
