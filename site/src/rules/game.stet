@@ -5,7 +5,7 @@ import ./disc { Disc, DiscId, Looks, disc_count, fill_box }
 import ./flight { Flight }
 import ./geometry { Spot }
 import ./hole { Hole, tee }
-import ./physics { Release }
+import ./physics { Release, most_frames }
 import ./water { ground_crossed, is_last_dry, is_wet, last_dry }
 
 const offer_count = 3
@@ -89,6 +89,11 @@ pub fn Game.throw(edit self, disc: DiscId, release: Release) {
 
   claim if succeeds and not is_wet(@hole.pools, @last_flight().end().spot) {
     @strokes == old @strokes + 1 and @lie == @last_flight().end().spot
+  }
+
+  // The player never pays for a splash that they didn't see, or sees one that's free.
+  claim if succeeds and not @is_trade_due() and @last_flight().path.size < most_frames {
+    (@strokes == old @strokes + 2) == (@last_flight().end().touch == :water)
   }
 
   claim if succeeds { @is_trade_due() == (@last_flight().end().touch == :basket) }

@@ -7,7 +7,9 @@ import ./water { is_wet }
 
 pub const frames_per_second = 30
 const tick = 1.0 / F64(frames_per_second)
-const most_frames = 20 * frames_per_second
+
+// No throw comes near this. It only makes sure that a flight ends, and so that a save loads.
+pub const most_frames = 20 * frames_per_second
 
 // These are in meters and seconds.
 pub const release_height = 1.2
@@ -52,6 +54,12 @@ pub fn fly(qualities: Qualities, hole: Hole, from: Spot, release: Release) -> Li
     if frame.touch == :water { is_wet(hole.pools, frame.spot) }
   }
 
+  // No disc comes back out of the water, or lies in it without having sunk.
+  claim every i in 1..result.size { result[i - 1].touch != :water }
+  claim if result.last() is some(end) and end.touch != :basket and result.size < most_frames {
+    (end.touch == :water) == is_wet(hole.pools, end.spot)
+  }
+
   speed = 3.0 + 0.25 * F64(release.power)
   var body = Body {
     place: from.vector(),
@@ -64,6 +72,9 @@ pub fn fly(qualities: Qualities, hole: Hole, from: Spot, release: Release) -> Li
 
   var path: List<Frame> = [Frame { ..body.frame(), spot: from }]
   while not body.has_stopped() and path.size < most_frames {
+    invariant path.size > 0 and path[path.size - 1].touch == body.touch
+    invariant every i in 1..path.size { path[i - 1].touch != :water }
+
     body.advance(qualities, hole)
     path.push(body.frame())
   }
@@ -81,7 +92,7 @@ fn Body.has_stopped(self) -> Bool {
 }
 
 fn Body.advance(edit self, qualities: Qualities, hole: Hole) {
-  claim if @touch == :water { is_wet(hole.pools, @place.spot()) }
+  claim (@touch == :water) == (@height == 0.0 and is_wet(hole.pools, @place.spot()))
 
   if @height > 0.0 { @glide(qualities) } else { @slide() }
   start = @place
