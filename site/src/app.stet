@@ -4,7 +4,9 @@ import ./keys
 import ./rules/disc { fill_box }
 import ./rules/physics { fly }
 import ./rules/sitting { Sitting }
+import ./saving
 import ./session
+import ./sound
 import ./views/controls { Controls }
 import ./views/map { HoleMap }
 import ./views/notebook { Bag, OpenPage }
@@ -13,11 +15,15 @@ import ./views/stage { Stage }
 import ./views/toolbar { Toolbar }
 import ./views/trade { HoleResult }
 
-// A game is never thrown away without asking.
+// The page never starts over without asking.
 claim before session.start_over() { dialog.confirm returned true }
 
-// Otherwise, the page only replaces its game with the one that's saved.
+// Otherwise, it only takes up a game as it opens, or when another tab has saved one.
 claim never uses Sitting.new except [session.start_over, session.open_saved_game, session.catch_up]
+
+// It only writes to storage through the code that looks after the save, or to mute the sound.
+claim never uses Storage.set except [saving.save, sound.toggle]
+claim never uses saving.save except [session.save]
 
 // It can't deal a box to peek at, or try a throw that isn't in the journal.
 claim never uses fill_box except [Sitting.new]

@@ -151,6 +151,7 @@ pub fn pass_time(seconds: F64) {
 
 pub fn finish_flight() {
   claim carries_over(old @sitting.shown, @sitting.shown)
+  claim if old @playback is not none { identical(@sitting.shown, old @sitting.latest()) }
 
   if not @is_flying { return }
   @sitting.show_outcome()

@@ -20,6 +20,7 @@ pub fn Flight.new(
   release: Release,
 ) -> Flight {
   claim result.disc == disc and result.release == release and result.start() == from
+  claim identical(result.heading, launch_heading(hole, from, release.aim))
   claim result.path == fly(qualities, hole, from, release)
 
   heading = launch_heading(hole, from, release.aim)

@@ -155,6 +155,7 @@ pub fn Game.trade(edit self, given: DiscId, taken: DiscId) {
 // Any disc that isn't in the bag may turn up, including one that was traded away.
 fn rummage(seed: Int, hole_index: Size, bag: [DiscId]) -> List<DiscId> {
   claim result.size == offer_count and every disc in result { not bag.has(disc) }
+  claim every later in 0..result.size { not result[..later].has(result[later]) }
 
   var rng = random.stream(~seed, hole_index)
   var found = List<DiscId>()

@@ -32,6 +32,19 @@ pub fn Journal.replay(edit self) -> Game {
 pub fn play(edit game: Game, move: Move) {
   claim carries_over(old game, game)
   claim if fails { identical(game, old game) }
+  claim match move {
+    :throw(disc, release) => succeeds
+        == (not (old game).is_trade_due() and (old game).bag.has(disc))
+      and if succeeds {
+        game.notebook.size == (old game).notebook.size + 1
+          and game.notebook.last()?.disc == disc
+          and game.notebook.last()?.release == release
+      }
+    :trade(given, taken) => succeeds == ((old game).bag.has(given) and (old game).offers.has(taken))
+      and if succeeds {
+        game.bag == (old game).bag.map(disc => if disc == given { taken } else { disc })
+      }
+  }
 
   match move {
     :throw(disc, release) => game.throw(disc, release)
