@@ -4,7 +4,7 @@ Nine holes of disc golf, from dawn to sunset, played with unlabeled secondhand d
 
 - **To throw,** drag back on the course for power and sideways to aim, and let go. Or use the sliders, or the keys: the arrows for aim and power, A and D for tilt, 1 to 3 for a disc, and Space.
 - **To use what you've learned,** set up a throw much like an earlier one that touched nothing but the ground. That flight is then traced on the grass and the map, from where you now stand.
-- **The game is saved** in your browser. The bag and the notebook go on into the next round, and a disc that you traded away may turn up again.
+- **The game is saved** in your browser, where it outlasts a crash. The bag and the notebook go on into the next round, and a disc that you traded away may turn up again.
 
 It's written in Stet, whose pages are experimental. It has only been tried in Chromium.
 
@@ -16,13 +16,13 @@ It's written in Stet, whose pages are experimental. It has only been tried in Ch
 
 The claims are in site/src/rules, with a few in session.stet and app.stet. They cover calls that return, so they don't rule out a panic. Those about the page rest on Stet's experimental model of one.
 
-- **The bag always holds exactly three different discs.** A trade swaps just the two that were chosen. After a basket, no throw is accepted until the trade is made.
+- **The bag always holds exactly three different discs.** A trade swaps just the two that it names, and that the page names the chosen ones is only tested. After a basket, no throw is accepted until the trade is made.
 - **A disc's hidden qualities never change** during a game. Starting over deals a new box, and the page asks first.
 - **The notebook holds only flights that really happened.** It starts empty, and only changes by gaining the flight of a disc in the bag, thrown from where the player stood, at the cost of a stroke. Every throw is noted. The flight that's picked for tracing is a noted one that touched nothing but the ground. Which flights each view is given, and how it draws them, is only tested.
-- **After a throw into water, play resumes from the last dry point crossed, with one penalty stroke.** Water is the inside of the hole's pools, and the ground crossed follows the flight to within a centimeter, with no gaps. Any other throw costs one stroke and is played from where it stopped, and nobody is ever left standing in water. A disc only sinks in water. That every penalty comes with a splash is only tested.
+- **After a throw into water, play resumes from the last dry point crossed, with one penalty stroke.** Water is the inside of the hole's pools, and the ground crossed follows the flight to within a centimeter, with no gaps. Any other throw costs one stroke and is played from where it stopped, and nobody is ever left standing in water. A disc only sinks in water, and never comes back out. A throw that misses the basket and ends within 20 seconds costs a penalty just when it sinks. That every throw ends by then, and that no basket stands in water, are only tested.
 - **The box and the notebook carry over** when a flight lands, and after a trade. A save is a seed and a list of moves, and loading a tab's own save gives the very same game. Taking up another tab's save keeps the box if it has the same seed, and every flight too if it only adds moves.
 
-That last proof stops at the browser's storage. It's only tested that each move is saved, and that a tab adds to the newest save. Moves can still be lost if storage is full or cleared, or if two tabs save within a few milliseconds. And no claim would stop new code in session.stet from keeping an old copy of the game and going back to it.
+That last proof stops at the browser's storage. It's only tested that each move is saved, that a tab adds to the newest save, and that the player is told when a save can't be loaded whole. Surviving a crash was only tried by hand. Moves can still be lost if storage is full or cleared, and if two tabs throw within a few milliseconds, only one throw counts. And no claim would stop new code in session.stet from keeping an old copy of the game and going back to it.
 
 ## What's only tested
 
@@ -38,17 +38,20 @@ The sounds run in the tests, but nobody has listened to them.
 - The ninth basket has its trade too, which matters for the next round.
 - A disc is in the water only if it comes down there or slides in. There's no out of bounds, wind or luck.
 - A flight that the basket or the water cut short isn't traced, since it doesn't show how far the throw goes.
-- All tabs share one game. A tab that has missed another's moves catches up at its next move, and that move isn't made.
+- A disc's card tells which way it rolled from the tilt that it was thrown at, and says so if a tree or the basket stopped it first.
+- All tabs share one game. A tab that has missed another's moves catches up at its next move, and says that the move wasn't made. It drops any moves of its own that it couldn't save.
+- If the save is erased while a tab is open, that tab saves its game again at its next move, or when another tab opens. A frozen tab that missed the erasing follows the new game instead.
+- A save that can't be read gives a new game, and one with a refused move goes on from before it. The old text is kept under journal.unread or journal.uncut, but nothing on the page restores it.
 - Five of the box's sixteen discs are warped, and curve the opposite way to the rest.
 
 ## The code
 
-In site/src, rules/ is the game, with no vars or views. scene/ paints the canvas, and views/ has the markup. session.stet holds the state, which sling.stet and keys.stet drive.
+In site/src, rules/ is the game, with no vars or views. scene/ paints the canvas, and views/ has the markup. session.stet holds the state, which sling.stet and keys.stet drive, and saving.stet keeps in the browser.
 
-The page uses Stet's look, icons, dialog, shortcuts and data_table. It leaves out these:
+The page uses Stet's look, icons, dialog, shortcuts, toasts and data_table. It leaves out these:
 
 - **tabs,** for the bag, since they'd take the arrow keys that aim.
 - **data_table** for a disc's throws, which are a short list of buttons.
 - **zoomable and gestures,** since a drag is a throw, and the camera moves by itself.
-- **toasts,** since the word on a throw should stay until the next one.
+- **toasts** for the word on a throw, which should stay until the next one.
 - **menus and tooltips,** since the toolbar has only four buttons, all in plain view.
