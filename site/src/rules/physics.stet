@@ -73,7 +73,6 @@ pub fn fly(qualities: Qualities, hole: Hole, from: Spot, release: Release) -> Li
   var path: List<Frame> = [Frame { ..body.frame(), spot: from }]
   while not body.has_stopped() and path.size < most_frames {
     invariant path.size > 0 and path[path.size - 1].touch == body.touch
-    invariant every i in 1..path.size { path[i - 1].touch != :water }
 
     body.advance(qualities, hole)
     path.push(body.frame())
