@@ -4,6 +4,8 @@ Nine holes of disc golf, from dawn to sunset, played with unlabeled secondhand d
 
 - **To throw,** drag back on the course for power and sideways to aim, and let go. Or use the sliders, or the keys: the arrows for aim and power, A and D for tilt, 1 to 3 for a disc, and Space.
 - **To use what you've learned,** set up a throw much like an earlier one that touched nothing but the ground. That flight is then traced on the grass and the map, from where you now stand.
+- **To try a disc before you trade,** press Try on its card in the lost box, and throw it once on the meadow. Each basket earns two tries, or three if the hole was finished under par, penalties included. They're for any of the six discs there, and lapse at the trade. A try goes in the notebook like any flight, but is no part of any hole.
+- **To scout the next hole,** pick two discs in the lost box. Their noted flights that touched nothing but the ground are laid on its map, from the tee. Point at the map, or use the slider under it, to swing the aim up to 90° either way.
 - **The game is saved** in your browser, where it outlasts a crash. The bag and the notebook go on into the next round, and a disc that you traded away may turn up again.
 
 It's written in Stet, whose pages are experimental. It has only been tried in Chromium.
@@ -39,6 +41,8 @@ The sounds run in the tests, but nobody has listened to them.
 - A disc is in the water only if it comes down there or slides in. There's no out of bounds, wind or luck.
 - A flight that the basket or the water cut short isn't traced, since it doesn't show how far the throw goes.
 - A disc's card tells which way it rolled from the tilt that it was thrown at, and says so if a tree or the basket stopped it first.
+- A visit to the meadow is for one throw of one disc, so the bag and the keys 1 to 3 do nothing there. A try is spent and saved as it's thrown. A reload, or a move in another tab, ends the visit.
+- The discs picked for a trade stay picked through a try, even another tab's. Closing the lost box or reloading drops them.
 - All tabs share one game. A tab that has missed another's moves catches up at its next move, and says that the move wasn't made. It drops any moves of its own that it couldn't save.
 - If the save is erased while a tab is open, that tab saves its game again at its next move, or when another tab opens. A frozen tab that missed the erasing follows the new game instead.
 - A save that can't be read gives a new game, and one with a refused move goes on from before it. The old text is kept under journal.unread or journal.uncut, but nothing on the page restores it.
