@@ -35,6 +35,7 @@ fn make_on_page(tab: BrowserTab, model: Game, move: Move) {
       for disc in [given, taken] { tab.click("Choose {model.looks(disc).name()}") }
       tab.click(css("dialog .primary"))
     }
+    :try_out(_, _) => panic("the page has no tries yet")
   }
 }
 

@@ -1,7 +1,8 @@
 // One entry in the notebook: a throw, and the path that it took.
 import ./disc { DiscId, Qualities }
 import ./geometry { Spot }
-import ./hole { Hole }
+import ./hole { Hole, tee }
+import ./meadow { meadow }
 import ./physics { Frame, Release, fly, launch_heading }
 
 pub type Flight {
@@ -9,6 +10,8 @@ pub type Flight {
   pub readonly release: Release,
   pub readonly heading: F64,
   pub readonly path: List<Frame>,
+  // A try is thrown on the meadow, and is no part of any hole.
+  pub readonly is_try: Bool = false,
 }
   claim @path.size > 0
 
@@ -21,10 +24,18 @@ pub fn Flight.new(
 ) -> Flight {
   claim result.disc == disc and result.release == release and result.start() == from
   claim identical(result.heading, launch_heading(hole, from, release.aim))
-  claim result.path == fly(qualities, hole, from, release)
+  claim result.path == fly(qualities, hole, from, release) and not result.is_try
 
   heading = launch_heading(hole, from, release.aim)
   Flight { disc, release, heading, path: fly(qualities, hole, from, release) }
+}
+
+pub fn Flight.tried(disc: DiscId, qualities: Qualities, release: Release) -> Flight {
+  claim result.disc == disc and result.release == release and result.start() == tee
+  claim identical(result.heading, launch_heading(meadow, tee, release.aim))
+  claim result.path == fly(qualities, meadow, tee, release) and result.is_try
+
+  Flight { ..Flight(disc, qualities, meadow, tee, release), is_try: true }
 }
 
 pub fn Flight.start(self) -> Spot { @path[0].spot }

@@ -1,5 +1,5 @@
-// The game, and the two moves that change it: a throw and a trade. One round follows another, with
-// the same box, bag and notebook.
+// The game, and the three moves that change it: a throw, a try and a trade. One round follows
+// another, with the same box, bag and notebook.
 import random
 import ./disc { Disc, DiscId, Looks, disc_count, fill_box }
 import ./flight { Flight }
@@ -10,7 +10,13 @@ import ./water { ground_crossed, is_last_dry, is_wet, last_dry }
 
 const offer_count = 3
 
-pub type Refusal = trade_is_due | no_trade_is_due | not_in_bag | not_on_offer
+pub type Refusal =
+  | trade_is_due
+  | no_trade_is_due
+  | not_in_bag
+  | not_on_offer
+  | no_tries_left
+  | not_at_box
 
 pub type Game {
   pub readonly seed: Int,
@@ -19,6 +25,7 @@ pub type Game {
   pub readonly bag: List<DiscId> = [0, 1, 2],
   // The discs to trade for. There are none until the hole is finished.
   pub readonly offers: List<DiscId> = [],
+  pub readonly tries_left: Size = 0,
   pub readonly notebook: List<Flight> = [],
   pub readonly hole_index: Size = 0,
   pub readonly hole: Hole,
@@ -33,12 +40,29 @@ pub type Game {
   claim not is_wet(@hole.pools, @lie)
   // No hole is skipped, or scored twice.
   claim @scores.size == @hole_index + (if @offers.is_empty() { 0 } else { 1 })
+  // There are no tries except at the lost box, and nobody gets more than the basket earned.
+  claim if @offers.is_empty() { @tries_left == 0 }
+  claim if not @offers.is_empty() {
+    ends_in_tries(@notebook, (if @strokes < @hole.par { 3 } else { 2 }) - @tries_left)
+  }
   // A disc's hidden qualities never change.
   claim every method { identical(@discs, old @discs) and @seed == old @seed }
-  // The notebook only changes by gaining a flight that has just happened, and has cost a stroke.
+  // The notebook only changes by gaining a flight that has just happened, and has cost a stroke or
+  // a try.
   claim every method {
-    identical(@notebook, old @notebook) or notes_a_throw(old self, self)
+    identical(@notebook, old @notebook)
+      or notes_a_throw(old self, self)
+      or notes_a_try(old self, self)
   }
+
+// Just so many tries have been noted since the last throw, which went in the basket.
+spec fn ends_in_tries(notebook: [Flight], count: Int) -> Bool {
+  holed = notebook.size - 1 - count
+  0 <= holed < notebook.size
+    and not notebook[holed].is_try
+    and notebook[holed].end().touch == :basket
+    and every later in holed + 1..notebook.size { notebook[later].is_try }
+}
 
 spec fn notes_a_throw(before: Game, after: Game) -> Bool {
   flight = after.notebook.last() else return false
@@ -47,6 +71,15 @@ spec fn notes_a_throw(before: Game, after: Game) -> Bool {
     and identical(flight, Flight(flight.disc, qualities, before.hole, before.lie, flight.release))
     and before.bag.has(flight.disc)
     and after.strokes > before.strokes
+}
+
+spec fn notes_a_try(before: Game, after: Game) -> Bool {
+  flight = after.notebook.last() else return false
+  qualities = before.discs[flight.disc].qualities
+  identical(after.notebook, before.notebook + [flight])
+    and identical(flight, Flight.tried(flight.disc, qualities, flight.release))
+    and (before.bag.has(flight.disc) or before.offers.has(flight.disc))
+    and after.tries_left == before.tries_left - 1
 }
 
 // The later game has the same discs, and every flight that the earlier one had noted.
@@ -103,6 +136,10 @@ pub fn Game.throw(edit self, disc: DiscId, release: Release) {
     @scores == old @scores
   }
 
+  claim if succeeds and @is_trade_due() {
+    @tries_left == if @strokes < @hole.par { 3 } else { 2 }
+  }
+
   if @is_trade_due() { fail Refusal.trade_is_due }
   if not @bag.has(disc) { fail Refusal.not_in_bag }
 
@@ -118,9 +155,30 @@ pub fn Game.throw(edit self, disc: DiscId, release: Release) {
   if flight.end().touch == :basket {
     @scores.push(@strokes)
     @offers = rummage(@seed, @hole_index, @bag)
+    @tries_left = if @strokes < @hole.par { 3 } else { 2 }
   }
 
   @notebook.push(flight)
+}
+
+pub fn Game.try_out(edit self, disc: DiscId, release: Release) {
+  claim succeeds == (old @tries_left > 0 and (old @bag.has(disc) or old @offers.has(disc)))
+  claim if fails { identical(self, old self) }
+  claim if succeeds {
+    notes_a_try(old self, self)
+      and @last_flight().disc == disc
+      and @last_flight().release == release
+  }
+
+  // A try changes nothing but the notebook and the tries left, so the trade is still forced.
+  claim identical(self, Game { ..old self, notebook: @notebook, tries_left: @tries_left })
+  claim if succeeds { @is_trade_due() }
+
+  if @tries_left == 0 { fail Refusal.no_tries_left }
+  if not @bag.has(disc) and not @offers.has(disc) { fail Refusal.not_at_box }
+
+  @notebook.push(Flight.tried(disc, @discs[disc].qualities, release))
+  @tries_left -= 1
 }
 
 // Trading is the only way to the next tee.
@@ -146,6 +204,7 @@ pub fn Game.trade(edit self, given: DiscId, taken: DiscId) {
 
   @bag[pocket] = taken
   @offers = []
+  @tries_left = 0
   @hole_index += 1
   @hole = Hole(@seed, @hole_index)
   @lie = tee

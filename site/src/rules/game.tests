@@ -1,5 +1,5 @@
 import ./caddie { hole_out }
-import ./words { commentary }
+import ./words { commentary, result_of }
 
 test "a throw moves the lie, costs a stroke and goes in the notebook" {
   var game = Game(1)
@@ -74,4 +74,73 @@ test "a whole round can be played in about par, and the next begins with the sam
 
   expect game.scores.size == 9 and 20 <= game.scores.sum() <= 35
   expect game.hole.name == "First Light" and game.notebook.size >= 20
+}
+
+// The first hole in two, after which Blush Bolt, Toffee Crown and Sky Turtle are on offer.
+fn after_birdie() -> Game {
+  var game = Game(1)
+  game.throw(0, Release { aim: 20, power: 70 })
+  game.throw(0, Release { power: 6 })
+  game
+}
+
+test "a birdie earns three tries, of any disc in the bag or on offer" {
+  var game = after_birdie()
+  expect game.tries_left == 3
+  game.try_out(game.offers[1], Release { power: 80 })
+  game.try_out(1, Release { power: 100, tilt: -10 })
+  game.try_out(0, Release { aim: -90, power: 70 })
+  expect game.notebook.map(flight => flight.is_try) == [false, false, true, true, true]
+  expect game.notebook[2..].map(result_of)
+    == ["65 m, ended 3 m left", "82 m, ended 12 m left", "55 m, ended 16 m left"]
+  expect game.try_out(0, Release { power: 80 }) fails Refusal.no_tries_left
+  expect game.throw(0, Release { power: 80 }) fails Refusal.trade_is_due
+  expect game.scores == [2] and game.bag == [0, 1, 2] and game.offers == after_birdie().offers
+}
+
+test "a penalty counts against the third try" {
+  var game = Game(1)
+  game.throw(0, Release { aim: 34, power: 50 })
+  game.throw(0, Release { aim: 13, power: 54 })
+  expect game.notebook.map(flight => flight.end().touch) == [:water, :basket]
+  expect game.strokes == 3 and game.tries_left == 2
+}
+
+test "there are no tries away from the lost box, or of a disc that isn't there" {
+  var game = Game(1)
+  expect game.try_out(0, Release { power: 80 }) fails Refusal.no_tries_left
+  game = after_birdie()
+  expect game.try_out(3, Release { power: 80 }) fails Refusal.not_at_box
+  game.trade(0, game.offers[0])
+  expect game.try_out(1, Release { power: 80 }) fails Refusal.no_tries_left
+}
+
+test "a round with tries goes just as one without, and unused ones lapse" {
+  set_time_limit(120s)
+  var plain = Game(2), scouted = Game(2), allowances = Set<Int>()
+  for index in 0..10 {
+    // The caddie would beat par every time, so some holes begin with wasted strokes.
+    for _ in 0..index % 3 {
+      plain.throw(plain.bag[0], Release { power: 1 })
+      scouted.throw(scouted.bag[0], Release { power: 1 })
+    }
+
+    hole_out(edit plain)
+    hole_out(edit scouted)
+    earned = if plain.scores[index] < plain.hole.par { 3 } else { 2 }
+    allowances.add(earned)
+    var taken = 0
+    for _ in 0..index % 5 {
+      scouted.try_out(scouted.offers[1], Release { power: 90 }) catch _ { continue }
+      taken += 1
+    }
+
+    expect taken == min(index % 5, earned) and scouted.tries_left == earned - taken
+    plain.trade(plain.bag[0], plain.offers[0])
+    scouted.trade(scouted.bag[0], scouted.offers[0])
+    expect Game { ..scouted, notebook: scouted.notebook.filter(flight => not flight.is_try) }
+      == plain
+  }
+
+  expect allowances.size == 2
 }

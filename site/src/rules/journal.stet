@@ -5,7 +5,10 @@ import ./disc { DiscId }
 import ./game { Game, carries_over }
 import ./physics { Release }
 
-pub type Move = throw(disc: DiscId, release: Release) | trade(given: DiscId, taken: DiscId)
+pub type Move =
+  | throw(disc: DiscId, release: Release)
+  | trade(given: DiscId, taken: DiscId)
+  | try_out(disc: DiscId, release: Release)
 
 pub data Journal { seed: Int, moves: List<Move> = [] }
 pub Journal is Json
@@ -37,6 +40,7 @@ pub fn play(edit game: Game, move: Move) {
         == (not (old game).is_trade_due() and (old game).bag.has(disc))
       and if succeeds {
         game.notebook.size == (old game).notebook.size + 1
+          and game.notebook.last()?.is_try == false
           and game.notebook.last()?.disc == disc
           and game.notebook.last()?.release == release
       }
@@ -44,11 +48,21 @@ pub fn play(edit game: Game, move: Move) {
       and if succeeds {
         game.bag == (old game).bag.map(disc => if disc == given { taken } else { disc })
       }
+    :try_out(disc, release) => succeeds
+        == ((old game).tries_left > 0 and ((old game).bag.has(disc) or (old game).offers.has(disc)))
+      and if succeeds {
+        game.notebook.size == (old game).notebook.size + 1
+          and game.notebook.last()?.is_try == true
+          and game.notebook.last()?.disc == disc
+          and game.notebook.last()?.release == release
+          and game.tries_left == (old game).tries_left - 1
+      }
   }
 
   match move {
     :throw(disc, release) => game.throw(disc, release)
     :trade(given, taken) => game.trade(given, taken)
+    :try_out(disc, release) => game.try_out(disc, release)
   }
 }
 

@@ -16,3 +16,14 @@ test "a journal is cut short at a move that breaks the rules" {
   game = journal.replay()
   expect journal.moves == [fair] and game.strokes == 1 and game.bag == [0, 1, 2]
 }
+
+test "a save keeps its tries, and can't be given more than the basket earned" {
+  tried = `{"try_out":[1,{"aim":0,"power":80,"tilt":0}]}`
+  birdie = `{"throw":[0,{"aim":20,"power":70,"tilt":0}]},{"throw":[0,{"aim":0,"power":6,"tilt":0}]}`
+  count = each(0..=4)
+  var journal =
+    json.decode<Journal>(`{"seed":1,"moves":[` + birdie + ",{tried}".repeat(count) + "]}")
+  game = journal.replay()
+  expect journal.moves.size == game.notebook.size == 2 + min(count, 3)
+  expect game.tries_left == 3 - min(count, 3)
+}
