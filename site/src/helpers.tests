@@ -1,5 +1,6 @@
 import json
 import test_tabs { BrowserTab, css, open_blank_tab }
+import ./rules/disc { DiscId, disc_count }
 import ./rules/game { Game }
 import ./rules/journal { Journal, Move }
 import ./rules/physics { Release }
@@ -36,6 +37,25 @@ pub const to_the_green: List<Move> = [
   :throw(0, Release { power: 70 }),
   :throw(0, Release { power: 35, tilt: 20 }),
 ]
+
+// The first hole in two, with Lemon Rocket. Then Blush Bolt, Toffee Crown and Sky Turtle are on offer.
+pub const birdie: List<Move> = [
+  :throw(0, Release { aim: 20, power: 70 }),
+  :throw(0, Release { power: 6 }),
+]
+
+// The disc that has this name, in the box with seed 1.
+pub fn disc_named(name: Str) -> DiscId {
+  game = Game(1)
+  for disc in 0..disc_count {
+    if game.looks(disc).name() == name { return disc }
+  }
+
+  panic("no disc has that name")
+}
+
+pub fn try_of(name: Str) -> Move { :try_out(disc_named(name), Release { power: 80 }) }
+pub fn trade_of(given: Str, taken: Str) -> Move { :trade(disc_named(given), disc_named(taken)) }
 
 // A whole round. If a change stops it from replaying, that change spoils people's saved games too.
 pub const full_round: List<Move> = [

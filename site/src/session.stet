@@ -115,7 +115,8 @@ fn make(move: Move) -> Bool {
 }
 
 fn last_thrown(current: Game) -> DiscId {
-  current.notebook.last_where(flight => current.bag.has(flight.disc))?.disc else current.bag[0]
+  last = current.notebook.last_where(flight => not flight.is_try and current.bag.has(flight.disc))
+  last?.disc else current.bag[0]
 }
 
 fn guess_for(current: Game) -> Release { first_guess(current.hole.to_basket(current.lie).length()) }

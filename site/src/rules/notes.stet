@@ -31,14 +31,24 @@ pub fn discs_thrown(notebook: [Flight]) -> List<DiscId> {
   discs
 }
 
+// The latest flight that was thrown on a hole.
+pub fn last_throw(notebook: [Flight]) -> Flight? {
+  claim if result is some(last) { not last.is_try }
+  claim (result is none) == every flight in notebook { flight.is_try }
+
+  notebook.last_where(flight => not flight.is_try)
+}
+
 pub fn flights_on_hole(game: Game) -> List<Flight> {
-  claim result.size <= game.notebook.size
-    and identical(result, game.notebook[game.notebook.size - result.size..])
+  spec all = game.notebook.filter(flight => not flight.is_try)
+  claim result.size <= all.size and identical(result, all[all.size - result.size..])
+  claim every flight in result { not flight.is_try }
 
   if game.strokes == 0 { return [] }
-  earlier = game.notebook[..game.notebook.size - 1]
+  throws = game.notebook.filter(flight => not flight.is_try)
+  earlier = throws[..throws.size - 1]
   last_basket = earlier.find_last_where(flight => flight.end().touch == :basket) else -1
-  game.notebook[last_basket + 1..]
+  throws[last_basket + 1..]
 }
 
 // The path from above, with the player at the origin and the line of aim along y.

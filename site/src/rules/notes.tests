@@ -4,7 +4,7 @@ import ./hole { Hole, tee }
 import ./layouts { Layout }
 import ./tree { Tree }
 import ./water { Pool }
-import ./words { summary }
+import ./words { commentary, summary }
 
 const steady = Qualities { cruise: 15.0, drag: 0.015, stall: 11.5, turn: 0.18, fade: -0.45 }
 
@@ -108,4 +108,17 @@ test "a summary tells of the curve that the throw has on open grass, or says tha
   }
 
   expect stopped_count > 100
+}
+
+test "tries are left out of a hole's throws, and of the word on its last one" {
+  var game = Game(1)
+  game.throw(0, Release { aim: 20, power: 70 })
+  game.throw(0, Release { power: 6 })
+  for _ in 0..each(1..=3) { game.try_out(1, Release { power: 80 }) }
+  expect flights_on_hole(game) == game.notebook[..2] and commentary(game) == "In the basket!"
+
+  game.trade(0, game.offers[0])
+  expect flights_on_hole(game).is_empty() and commentary(game) == ""
+  game.throw(1, Release { power: 20 })
+  expect flights_on_hole(game).map(flight => flight.release.power) == [20]
 }

@@ -35,6 +35,7 @@ li button {
   font-size: 0.85rem;
 }
 
+li em { margin-right: auto; background: #dbe8c8; color: var(--forest); font-style: normal; }
 li button:hover { background: #0000000a; }
 li button.traced { background: #ffe79a; }
 

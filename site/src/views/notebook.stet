@@ -41,6 +41,7 @@ pub view OpenPage() {
           >
             <b>{settings_of(flight.release)}</b>
             " "
+            if flight.is_try { <em class="badge">"try"</em> " " }
             <span>{result_of(flight)}</span>
           </button>
         </li>

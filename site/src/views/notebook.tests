@@ -1,5 +1,5 @@
 import test_tabs { css }
-import ../helpers { full_round, open_game, throw }
+import ../helpers { birdie, full_round, open_game, throw, trade_of, try_of }
 import ../rules/physics { Release }
 
 with test_tabs
@@ -48,4 +48,23 @@ test "a throw that the basket stopped is listed, but isn't traced" {
   expect tab.texts(css(".page li:first-child")) == ["40%, flat 17 m, in the basket"]
   expect tab.value("Power") == "40" and tab.count(css(".sketch.marked")) == 0
   expect tab.attribute(css(".tracing"), "points") == ""
+}
+
+test "a try is marked in its disc's list, and traced on the next hole, but is no throw there" {
+  tab = open_game(birdie + [try_of("Toffee Crown"), trade_of("Lemon Rocket", "Toffee Crown")])
+  expect tab.texts(css(".sign dd"))[1] == "0" and tab.count(css(".track")) == 0
+  tab.click("Toffee Crown")
+  tab.type("Power", "80")
+  expect tab.is_visible("The dotted line on the grass traces your throw at 80%, flat.")
+  expect (tab.attribute(css(".tracing"), "points") else "").starts_with("0.00,0.00 ")
+
+  throw(tab)
+  expect tab.count(css(".track")) == 1
+  expect tab.texts(css(".page li:has(.badge)")) == ["80%, flat try 65 m, ended 3 m left"]
+  expect tab.count(css(".page li")) == 2
+}
+
+test "a try changes neither the finished hole's map nor the disc in hand" {
+  tab = open_game(birdie + [try_of("Cherry Fish")])
+  expect tab.count(css(".track")) == 2 and tab.texts(css(".page h2")) == ["Lemon Rocket"]
 }

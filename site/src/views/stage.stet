@@ -1,6 +1,7 @@
 // The canvas, and the loop that keeps it moving.
 import browser
 import ../rules/hole { Hole, hole_number }
+import ../rules/notes { last_throw }
 import ../rules/physics { launch_heading }
 import ../scene/brush { Brush, Pen }
 import ../scene/camera { Camera, Lens }
@@ -72,5 +73,5 @@ fn scene_on(hole: Hole) -> Scene {
 // The throw that finished a hole stays in the picture until the trade.
 fn shown_flight() -> Playback? {
   if not session.game.is_trade_due() { return session.playback }
-  Playback.finished(try session.game.notebook.last())
+  Playback.finished(try last_throw(session.game.notebook))
 }

@@ -1,5 +1,5 @@
 import test_tabs { css }
-import ../helpers { full_round, open_game, sign }
+import ../helpers { birdie, full_round, open_game, sign, trade_of, try_of }
 
 with test_tabs
 
@@ -42,4 +42,12 @@ test "muting is remembered" {
   tab.click("Mute")
   tab.reload()
   expect tab.is_visible("Unmute")
+}
+
+test "the notebook keeps the try of a disc that was never taken" {
+  tab = open_game(birdie + [try_of("Toffee Crown"), trade_of("Lemon Rocket", "Sky Turtle")])
+  expect tab.texts(css(".bag button")) == ["Sky Turtle", "Cherry Fish", "Lilac Wren"]
+  tab.click("All notes")
+  expect tab.texts(css("dialog li b")) == ["Lemon Rocket", "Toffee Crown"]
+  expect tab.count(css("dialog li:last-child .sketch")) == 1
 }
