@@ -10,7 +10,7 @@ import ./sound
 import ./views/controls { Controls }
 import ./views/map { HoleMap }
 import ./views/notebook { Bag, OpenPage }
-import ./views/signs { Caption, HoleSign }
+import ./views/signs { Caption, HoleSign, MeadowSign }
 import ./views/stage { Stage }
 import ./views/toolbar { Toolbar }
 import ./views/trade { HoleResult }
@@ -25,17 +25,22 @@ claim never uses Sitting.new except [session.start_over, session.open_saved_game
 claim never uses Storage.set except [saving.save, sound.toggle]
 claim never uses saving.save except [session.save]
 
-// It can't deal a box to peek at, or try a throw that isn't in the journal.
+// It can't deal a box to peek at, or fly a disc in a move that isn't in the journal.
 claim never uses fill_box except [Sitting.new]
 claim never uses fly except [Sitting.new, Sitting.make]
 
 view Page() {
   <main id="game" tabindex="-1" class="game light" on.keydown={keys.press(event)}>
     <section class="course" aria-label="The course">
-      <Stage key={session.game.hole_index}/>
-      <HoleSign/>
-      <HoleMap/>
-      if session.game.is_trade_due() { <HoleResult key={session.turn}/> } else { <Caption/> }
+      <Stage key={(session.game.hole_index, session.is_on_meadow)}/>
+      if session.is_on_meadow {
+        <MeadowSign/>
+      } else {
+        <HoleSign/>
+        <HoleMap/>
+      }
+      if session.is_on_meadow or not session.game.is_trade_due() { <Caption/> }
+      if session.game.is_trade_due() { <HoleResult key={session.lost_box}/> }
     </section>
     <Controls/>
     // A click gives the focus back to the game, so that Space goes on throwing.

@@ -32,13 +32,23 @@ pub fn throw(tab: BrowserTab) {
   tab.click("Skip ahead")
 }
 
+// Opens the page after these moves, which end at a basket, and then opens the lost box.
+pub fn open_box_after(moves: List<Move>) -> BrowserTab {
+  tab = open_game(moves)
+  tab.click("Open the lost box")
+  tab
+}
+
+pub fn tries_left(tab: BrowserTab) -> Text { tab.texts(css(".tries")).join(" and ") }
+
 // These leave a putt of two meters on the first hole.
 pub const to_the_green: List<Move> = [
   :throw(0, Release { power: 70 }),
   :throw(0, Release { power: 35, tilt: 20 }),
 ]
 
-// The first hole in two, with Lemon Rocket. Then Blush Bolt, Toffee Crown and Sky Turtle are on offer.
+// The first hole in two, with Lemon Rocket. Then Blush Bolt, Toffee Crown and Sky Turtle are on
+// offer.
 pub const birdie: List<Move> = [
   :throw(0, Release { aim: 20, power: 70 }),
   :throw(0, Release { power: 6 }),

@@ -93,3 +93,16 @@ test "a throw takes the same path as ever, whatever it meets" {
   expect met.size == Touch.all.size
   expect checksum(lines) == 3614215558
 }
+
+test "a save from before there were tries gets them, if it's waiting at a trade" with test_tabs {
+  tab = open_blank_tab()
+  tab.visit("/")
+  text = `{"seed":1,"moves":[{"throw":[0,{"aim":20,"power":70,"tilt":0}]},{"throw":[0,{"aim":0,"power":6,"tilt":0}]}]}`
+  tab.store(:unsent, "journal", text, is_heard: false)
+  tab.reload()
+  expect tab.texts(css(".page li"))
+    == ["6%, flat 3 m, in the basket", "70%, flat 55 m, ended 16 m left"]
+  tab.click("Open the lost box")
+  expect tab.texts(css(".taken .disc-card b")) == ["Blush Bolt", "Toffee Crown", "Sky Turtle"]
+  expect tab.texts(css(".tries")) == ["3 tries left"]
+}

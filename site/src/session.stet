@@ -4,9 +4,10 @@ import widgets/toasts
 import ./rules/aiming { first_guess }
 import ./rules/disc { DiscId }
 import ./rules/game { Game, carries_over }
-import ./rules/hole { round_number }
+import ./rules/hole { round_number, tee }
 import ./rules/journal { Journal, Move }
-import ./rules/notes { flights_of, most_alike, tracing }
+import ./rules/meadow { meadow }
+import ./rules/notes { flights_of, last_throw, most_alike, tracing }
 import ./rules/physics { Release, launch_heading }
 import ./rules/scores { scorecard }
 import ./rules/sitting { Sitting, goes_on }
@@ -22,19 +23,41 @@ pub var in_hand = last_thrown(@game)
 pub var release = guess_for(@game)
 pub var playback: Playback? = none
 
-// This changes with every move, in any tab. A drag or a choice belongs to one turn.
+// A visit to the meadow is for one try of the disc in hand.
+type Whereabouts = on_course | about_to_try | has_tried
+
+var whereabouts = Whereabouts.on_course
+pub live is_on_meadow = @whereabouts != :on_course
+
+// Where the player is, and the spot that they throw from.
+pub live ground = if @is_on_meadow { meadow } else { @game.hole }
+pub live lie = if @is_on_meadow { tee } else { @game.lie }
+
+// This changes with every move, in any tab. A drag belongs to one turn.
 pub live turn = (@sitting.journal.seed, @sitting.journal.moves.size)
 
+// These settle which six discs are at the lost box. A choice among them outlasts a try.
+pub live lost_box = (@game.seed, @game.hole_index, @game.bag)
+
 pub live is_flying = @playback is not none
-pub live can_throw = not @is_flying and not @game.is_trade_due()
+pub live can_throw = not @is_flying and (@whereabouts == :about_to_try or not @game.is_trade_due())
+pub live can_pick_up = @can_throw and not @is_on_meadow
+
+// The flight that ended a hole or a try stays in the picture until the player moves on.
+pub live landed = match @whereabouts {
+  :on_course if @game.is_trade_due() => last_throw(@game.notebook)
+  :has_tried if not @is_flying => @game.notebook.last()
+  else => none
+}
+
 pub live round = round_number(@game.hole_index)
 pub live card = scorecard(@game.scores, @round)
-pub live heading = launch_heading(@game.hole, @game.lie, @release.aim)
+pub live heading = launch_heading(@ground, @lie, @release.aim)
 
 // The flights of the disc in hand, and the one among them that's most like the coming throw.
 pub live flights = flights_of(@game.notebook, @in_hand)
 pub live traced = if @can_throw { most_alike(@flights, @release) } else { none }
-pub live traced_path = @traced.map(flight => tracing(flight, @game.lie.vector(), @heading)) else []
+pub live traced_path = @traced.map(flight => tracing(flight, @lie.vector(), @heading)) else []
 
 task settle_in {
   if saving.is_unreadable {
@@ -95,6 +118,7 @@ fn resume(found: Journal) {
 }
 
 fn get_ready() {
+  @whereabouts = :on_course
   @playback = none
   @in_hand = last_thrown(@game)
   @release = guess_for(@game)
@@ -115,14 +139,14 @@ fn make(move: Move) -> Bool {
 }
 
 fn last_thrown(current: Game) -> DiscId {
-  last = current.notebook.last_where(flight => not flight.is_try and current.bag.has(flight.disc))
-  last?.disc else current.bag[0]
+  current.notebook.last_where(flight => not flight.is_try and current.bag.has(flight.disc))?.disc
+    else current.bag[0]
 }
 
 fn guess_for(current: Game) -> Release { first_guess(current.hole.to_basket(current.lie).length()) }
 
 pub fn pick_up(disc: DiscId) {
-  if @can_throw and @game.bag.has(disc) { @in_hand = disc }
+  if @can_pick_up and @game.bag.has(disc) { @in_hand = disc }
 }
 
 // A setting that's out of range stops at its limit.
@@ -136,7 +160,9 @@ pub fn set_release(aim: Int? = none, power: Int? = none, tilt: Int? = none) {
 }
 
 pub fn throw() {
-  if not @can_throw or not make(:throw(@in_hand, @release)) { return }
+  move: Move = if @is_on_meadow { :try_out(@in_hand, @release) } else { :throw(@in_hand, @release) }
+  if not @can_throw or not make(move) { return }
+  if @is_on_meadow { @whereabouts = :has_tried }
   @playback = @sitting.latest_flight().map(flight => Playback { flight })
   sound.play_release()
 }
@@ -157,7 +183,22 @@ pub fn finish_flight() {
   if not @is_flying { return }
   @sitting.show_outcome()
   @playback = none
-  @release = guess_for(@game)
+  if not @is_on_meadow { @release = guess_for(@game) }
+}
+
+pub fn go_to_meadow(disc: DiscId) {
+  claim identical(@sitting, old @sitting)
+
+  if @is_flying or @game.tries_left == 0 { return }
+  @whereabouts = :about_to_try
+  @in_hand = disc
+  @release = Release { power: 80 }
+}
+
+pub fn leave_meadow() {
+  claim identical(@sitting, old @sitting)
+
+  if not @is_flying { get_ready() }
 }
 
 pub fn trade(given: DiscId, taken: DiscId) {

@@ -1,6 +1,8 @@
 import json
 import test_tabs { BrowserTab, css, open_blank_tab, open_tab }
-import ./helpers { full_round, game_after, open_game, sign }
+import ./helpers {
+  birdie, full_round, game_after, open_box_after, open_game, sign, tries_left, try_of,
+}
 import ./rules/words { result_of }
 
 with test_tabs
@@ -35,7 +37,12 @@ fn make_on_page(tab: BrowserTab, model: Game, move: Move) {
       for disc in [given, taken] { tab.click("Choose {model.looks(disc).name()}") }
       tab.click(css("dialog .primary"))
     }
-    :try_out(_, _) => panic("the page has no tries yet")
+    :try_out(disc, wanted) => {
+      tab.click("Open the lost box")
+      tab.click("Try {model.looks(disc).name()}")
+      tab.type("Power", "{wanted.power}")
+      tab.click("Throw")
+    }
   }
 }
 
@@ -241,7 +248,7 @@ test "whatever is wrong with a save, the player is told, and its text is kept" {
   expect tab.count(css(".toast")) == 0
 }
 
-type Unfinished = drag | choice | round_up
+type Unfinished = drag | choice | round_up | visit
 
 test "nothing that was half done carries into a game that another tab has moved on" {
   set_time_limit(120s)
@@ -250,6 +257,7 @@ test "nothing that was half done carries into a game that another tab has moved 
     (Unfinished.drag, 0, Journal { seed: 2 }),
     (Unfinished.choice, 2, Journal { seed: 1, moves: full_round[..5] }),
     (Unfinished.round_up, 31, Journal { seed: 1, moves: full_round[..2] }),
+    (Unfinished.visit, 2, Journal { seed: 1, moves: full_round[..5] }),
   )
   tab = open_game(full_round[..played])
   match unfinished {
@@ -260,9 +268,34 @@ test "nothing that was half done carries into a game that another tab has moved 
     }
     :choice => for button in ["Open the lost box", "Choose Cherry Fish"] { tab.click(button) }
     :round_up => tab.click("Add up the round")
+    :visit => for button in ["Open the lost box", "Try Sky Turtle"] { tab.click(button) }
   }
 
   tab.store(:unsent, "journal", json.encode(later))
   if unfinished == :drag { tab.pointer_up() }
   expect saved_journal(tab) == later and tab.screen() == open_tab("/").screen()
+}
+
+test "two tabs on the meadow can't both have the last try" {
+  set_time_limit(120s)
+  first = open_box_after(birdie + [try_of("Sky Turtle"), try_of("Sky Turtle")])
+  first.click("Choose Cherry Fish")
+  first.click("Try Blush Bolt")
+  second = open_tab("/")
+  second.set_frame_rate(4)
+  make_on_page(second, game_after(birdie), try_of("Toffee Crown"))
+
+  expect tries_left(first) == "0 tries left" and first.is_disabled("Try Blush Bolt")
+  expect first.is_checked("Choose Cherry Fish")
+  expect saved_journal(first).moves[4..] == [try_of("Toffee Crown")]
+}
+
+test "a tab that missed another's tries doesn't get them back" {
+  tab = open_box_after(birdie)
+  tab.click("Try Blush Bolt")
+  newer = Journal { seed: 1, moves: birdie + List.filled(3, try_of("Sky Turtle")) }
+  save_unheard(tab, newer)
+  tab.click("Throw")
+  expect saved_journal(tab) == newer and tries_left(tab) == "0 tries left"
+  expect tab.has_text(css(".toast"), "that move wasn't made")
 }

@@ -16,9 +16,10 @@ var grip: Grip? = none
 
 pub live is_taut = @grip?.is_taut else false
 
-// A throw by the keyboard or in another tab ends a drag, or letting go would throw again.
+// A throw by the keyboard or in another tab ends a drag, or letting go would throw again. So does
+// leaving the meadow, whose canvas then never hears the pointer let go.
 task drop_grip {
-  restart on session.turn
+  restart on session.turn, session.is_on_meadow
 
   @grip = none
 }

@@ -13,7 +13,13 @@ import ./sky { paint_sky }
 import ./trees { paint_tree }
 
 // There's no playback while the player is aiming.
-pub data Scene { hole: read Hole, stance: Stance, tracing: List<Vector>, playback: Playback? }
+pub data Scene {
+  hole: read Hole,
+  stance: Stance,
+  tracing: List<Vector>,
+  playback: Playback?,
+  is_meadow: Bool = false,
+}
 
 type Figure = tree(index: Int) | basket | player | disc
 
@@ -44,13 +50,13 @@ pub fn Scene.paint(self, brush: Brush) {
     for bump in playback.bumps() { paint_bump(brush, bump) }
   }
 
-  paint_pin(brush, @hole.basket.vector())
+  if not @is_meadow { paint_pin(brush, @hole.basket.vector()) }
 }
 
 fn Scene.figures_from_back(self, lens: Lens) -> List<Figure> {
   var figures = List<(F64, Figure)>()
   if @playback is some(playback) { figures.push((lens.depth(playback.pose().place), :disc)) }
-  figures.push((lens.depth(@hole.basket.vector()), :basket))
+  if not @is_meadow { figures.push((lens.depth(@hole.basket.vector()), :basket)) }
   figures.push((lens.depth(@stance.place), :player))
   for index, tree in @hole.trees {
     if lens.sees(tree.place, tree.crown_radius() + 0.5) {

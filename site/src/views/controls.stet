@@ -4,6 +4,7 @@ import ../session
 
 pub view Controls() {
   live release = session.release
+  live unturned = if session.is_on_meadow { "straight ahead" } else { "at the basket" }
 
   <section class="controls dark" aria-label="Your throw">
     <Dial
@@ -11,7 +12,7 @@ pub view Controls() {
       low={-90}
       high={90}
       level={@release.aim}
-      reading={sideways(@release.aim, "°", "at the basket")}
+      reading={sideways(@release.aim, "°", @unturned)}
       on.set={session.set_release(aim: value)}
     />
     <Dial

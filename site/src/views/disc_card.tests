@@ -24,8 +24,8 @@ test "each card in the lost box tells of its own disc, even one that was traded 
   (tab, game) = (open_game(full_round[..26]), game_after(full_round[..26]))
   tab.click("Open the lost box")
   for i in 0..3 {
-    expect_card(tab, ".given label:nth-child({i + 1})", game, game.bag[i])
-    expect_card(tab, ".taken label:nth-child({i + 1})", game, game.offers[i])
+    expect_card(tab, ".given .pocket:nth-child({i + 1})", game, game.bag[i])
+    expect_card(tab, ".taken .pocket:nth-child({i + 1})", game, game.offers[i])
   }
 
   expect tab.texts(css(".disc-card:has(.sketch) :is(b, .summary)")) == [

@@ -10,7 +10,7 @@ pub view Bag() {
       <button
         class="plain"
         aria-pressed={disc == session.in_hand}
-        disabled={not session.can_throw}
+        disabled={not session.can_pick_up}
         on.click={session.pick_up(disc)}
       >
         <DiscFace looks={looks}/>

@@ -13,7 +13,7 @@ test "the ninth basket brings the scorecard, and one more trade starts the next 
 
   tab.click("Open the lost box")
   tab.click("Choose Cherry Fish")
-  tab.click(css(".taken label:first-child input"))
+  tab.click(css(".taken .pocket:first-child input"))
   tab.click(css("dialog .primary"))
   expect tab.is_visible("Round 2") and tab.texts(css(".standing")) == ["even"]
 

@@ -46,6 +46,7 @@ dd { margin: 0; font-size: 1.15rem; font-weight: 700; line-height: 1.2; }
 
 .caption p:empty { padding: 0; }
 .caption button { pointer-events: auto; }
+.caption .back { margin-top: 0.4rem; background: var(--paper); color: var(--ink); font-weight: 600; }
 
 @media (max-width: 56rem) {
   .sign { top: 0.5rem; left: 0.5rem; padding: 0.5rem 0.7rem; }

@@ -2,7 +2,7 @@
 import ../keys
 import ../rules/hole { hole_number }
 import ../rules/scores { over_par }
-import ../rules/words { against_par, commentary, meters_to_go }
+import ../rules/words { against_par, commentary, meters_to_go, result_of }
 import ../session
 import ../sling
 
@@ -26,17 +26,35 @@ pub view HoleSign() {
   </header>
 }
 
+pub view MeadowSign() {
+  <header class="sign">
+    <h2>"The meadow"</h2>
+    <dl>
+      <div><dt>"Trying"</dt><dd>{session.game.looks(session.in_hand).name()}</dd></div>
+      <div><dt>"Tries left"</dt><dd>"{session.game.tries_left}"</dd></div>
+    </dl>
+  </header>
+}
+
 pub view Caption() {
   <div class="caption" on.keydown={keys.keep_space(event)}>
     <p role="status">
       if sling.is_taut {
         "Let go to throw at {session.release.power}%."
+      } else if session.landed is some(tried) {
+        "{session.game.looks(tried.disc).name()}: {result_of(tried)}."
+      } else if session.can_throw and session.is_on_meadow {
+        "A throw here costs a try, but no stroke."
       } else if session.can_throw {
         {commentary(session.game)}
       }
     </p>
     if session.is_flying {
       <button on.click={session.finish_flight()}>"Skip ahead"</button>
+    } else if session.is_on_meadow {
+      <button class="back" autofocus={not session.can_throw} on.click={session.leave_meadow()}>
+        "Back to the lost box"
+      </button>
     }
   </div>
 }

@@ -1,8 +1,6 @@
 // The canvas, and the loop that keeps it moving.
 import browser
 import ../rules/hole { Hole, hole_number }
-import ../rules/notes { last_throw }
-import ../rules/physics { launch_heading }
 import ../scene/brush { Brush, Pen }
 import ../scene/camera { Camera, Lens }
 import ../scene/light { light_on }
@@ -15,7 +13,9 @@ import ../sling
 pub view Stage() {
   <canvas
     role="img"
-    aria-label="The view down the hole"
+    aria-label={
+      if session.is_on_meadow { "The view across the meadow" } else { "The view down the hole" }
+    }
     on.mount={await animate(element)}
     on.pointerdown={sling.take_hold(event)}
     on.pointermove={sling.pull(event)}
@@ -29,7 +29,7 @@ fn animate(canvas: HTMLCanvasElement) {
   pen = canvas.get_context("2d") else return
 
   // Each hole opens with the camera coming down from above the trees.
-  var camera = Camera { ..scene_on(session.game.hole).best_camera(), setback: 40.0, height: 24.0 }
+  var camera = Camera { ..scene_on(session.ground).best_camera(), setback: 40.0, height: 24.0 }
   var last_frame = await Window.next_frame()
   loop {
     now = await Window.next_frame()
@@ -39,7 +39,7 @@ fn animate(canvas: HTMLCanvasElement) {
     last_frame = now
     session.pass_time(seconds)
 
-    scene = scene_on(session.game.hole)
+    scene = scene_on(session.ground)
     camera = camera.following(scene.best_camera(), seconds)
     light = light_on(hole_number(session.game.hole_index))
     scene.paint(Brush { pen, lens: fit_lens(canvas, pen, camera), light, time: now / 1000.0 })
@@ -58,20 +58,18 @@ fn fit_lens(canvas: HTMLCanvasElement, pen: Pen, camera: Camera) -> Lens {
 }
 
 fn scene_on(hole: Hole) -> Scene {
-  playback = shown_flight()
+  playback = if session.landed is some(flight) {
+    Playback.finished(flight)
+  } else {
+    session.playback
+  }
+
   color: Text = session.game.looks(session.in_hand).plastic.color
   (lie, heading) = match playback {
     some(shown) => (shown.flight.start(), shown.flight.heading)
-    none =>
-      (session.game.lie, launch_heading(session.game.hole, session.game.lie, session.release.aim))
+    none => (session.lie, session.heading)
   }
 
   stance = Stance { place: lie.vector(), heading, release: session.release, color }
-  Scene { hole, stance, tracing: session.traced_path, playback }
-}
-
-// The throw that finished a hole stays in the picture until the trade.
-fn shown_flight() -> Playback? {
-  if not session.game.is_trade_due() { return session.playback }
-  Playback.finished(try last_throw(session.game.notebook))
+  Scene { hole, stance, tracing: session.traced_path, playback, is_meadow: session.is_on_meadow }
 }

@@ -25,21 +25,22 @@ legend { float: left; width: 100%; margin: 0; padding: 0 0.2rem 0.6rem; font-wei
 .taken { background: repeating-linear-gradient(#cfa670 0 3.2rem, #b88d58 3.2rem 3.35rem); }
 .cards { clear: both; display: grid; grid-template-columns: repeat(3, minmax(0, 1fr)); gap: 0.55rem; }
 
-label {
-  position: relative;
-  display: block;
-  padding: 0.7rem 0.5rem;
+.pocket {
+  display: grid;
+  grid-template-rows: 1fr auto;
   border-radius: 0.6rem;
   background: var(--paper);
-  cursor: pointer;
   transition: translate 0.15s;
 }
 
-label:hover { translate: 0 -2px; }
-label:has(:checked) { background: #fff0b8; box-shadow: 0 0 0 3px var(--gold); }
+label { position: relative; display: block; padding: 0.7rem 0.5rem 0.5rem; cursor: pointer; }
+.pocket button { margin: 0 0.5rem 0.5rem; }
+.pocket:hover { translate: 0 -2px; }
+.pocket:has(:checked) { background: #fff0b8; box-shadow: 0 0 0 3px var(--gold); }
 input { position: absolute; top: 0.45rem; left: 0.45rem; }
 
 footer { position: sticky; bottom: 0; }
+.tries { margin: 0 auto 0 0; align-self: center; font-weight: 700; white-space: nowrap; }
 footer button { height: auto; min-height: 2.5rem; white-space: normal; }
 
 @media (prefers-reduced-motion: no-preference) {

@@ -15,15 +15,17 @@ pub view HoleResult() {
   var stop = Stop.basket
   live strokes = session.game.strokes
 
-  <section class="result" on.keydown={keys.keep_space(event)}>
-    <h2>{score_name(@strokes, session.game.hole.par)}</h2>
-    <p>"{@strokes.with_noun("stroke", "strokes")} on a par {session.game.hole.par}."</p>
-    if hole_number(session.game.hole_index) == holes_per_round {
-      <button class="primary" autofocus on.click={@stop = :clubhouse}>"Add up the round"</button>
-    } else {
-      <button class="primary" autofocus on.click={@stop = :lost_box}>"Open the lost box"</button>
-    }
-  </section>
+  if not session.is_on_meadow {
+    <section class="result" on.keydown={keys.keep_space(event)}>
+      <h2>{score_name(@strokes, session.game.hole.par)}</h2>
+      <p>"{@strokes.with_noun("stroke", "strokes")} on a par {session.game.hole.par}."</p>
+      if hole_number(session.game.hole_index) == holes_per_round {
+        <button class="primary" autofocus on.click={@stop = :clubhouse}>"Add up the round"</button>
+      } else {
+        <button class="primary" autofocus on.click={@stop = :lost_box}>"Open the lost box"</button>
+      }
+    </section>
+  }
   if @stop == :clubhouse {
     <Leaf title="That's round {session.round}" on.close={@stop = :basket}>
       <Scorecard/>
@@ -39,6 +41,16 @@ pub view HoleResult() {
 view LostBox(on.close) {
   var given: DiscId? = none
   var taken: DiscId? = none
+  var tried: DiscId? = none
+
+  fn try_out(disc: DiscId) {
+    @tried = disc
+    session.go_to_meadow(disc)
+    Window.focus("game")
+  }
+
+  // The box waits unseen, so that it keeps what has been picked.
+  if session.is_on_meadow { return }
 
   <Leaf title="The lost box" is_wide={true} on.close={on.close()}>
     <p>"Leave one, take one. A disc that you leave may turn up again, and you keep its notes."</p>
@@ -48,15 +60,20 @@ view LostBox(on.close) {
         group="given"
         discs={session.game.bag}
         chosen={edit @given}
+        tried={@tried}
+        on.try_out={try_out(value)}
       />
       <Choice
         legend="Take one from the box"
         group="taken"
         discs={session.game.offers}
         chosen={edit @taken}
+        tried={@tried}
+        on.try_out={try_out(value)}
       />
     </div>
     <footer>
+      <p class="tries" role="status">"{session.game.tries_left.with_noun("try", "tries")} left"</p>
       if (@given, @taken) is (some(given), some(taken)) {
         <button class="primary" on.click={trade(given, taken)}>
           <Icon name={icons.arrow_left_right}/>
@@ -69,21 +86,39 @@ view LostBox(on.close) {
   </Leaf>
 }
 
-view Choice(legend: Str, group: Literal, discs: [DiscId], edit chosen: DiscId?) {
+// Coming back from the meadow, the focus starts at the card of the disc that was `tried`.
+view Choice(
+  legend: Str,
+  group: Literal,
+  discs: [DiscId],
+  edit chosen: DiscId?,
+  tried: DiscId?,
+  on.try_out: DiscId,
+) {
   <fieldset class={group}>
     <legend>{legend}</legend>
     <div class="cards">
       for disc in discs {
-        <label>
-          <input
-            type="radio"
-            name={group}
-            aria-label="Choose {name_of(disc)}"
-            checked={@chosen == disc}
-            on.change={@chosen = disc}
-          />
-          <DiscCard disc={disc}/>
-        </label>
+        <div class="pocket" tabindex="-1" autofocus={tried == disc}>
+          <label>
+            <input
+              type="radio"
+              name={group}
+              aria-label="Choose {name_of(disc)}"
+              checked={@chosen == disc}
+              on.change={@chosen = disc}
+            />
+            <DiscCard disc={disc}/>
+          </label>
+          <button
+            class="small"
+            aria-label="Try {name_of(disc)}"
+            disabled={session.game.tries_left == 0}
+            on.click={on.try_out(disc)}
+          >
+            "Try"
+          </button>
+        </div>
       }
     </div>
   </fieldset>

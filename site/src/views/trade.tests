@@ -15,7 +15,7 @@ fn open_box() -> BrowserTab {
 
 test "a trade swaps the two chosen discs, and leads to the next tee" {
   tab = open_box()
-  expect tab.count(css(".given label:first-child .sketch")) == 3
+  expect tab.count(css(".given .pocket:first-child .sketch")) == 3
   expect tab.count(css("dialog .sketch")) == 3
   tab.click("Choose Lemon Rocket")
   expect tab.is_disabled("Pick one of each")
