@@ -15,17 +15,20 @@ pub fn paint_ground(brush: Brush, hole: Hole) {
     brush.add_circle(hole.basket.vector(), green_radius - 2.0)
   })
 
-  brush.fill(brush.light.shade(rgb(0xc7b48e)), () => {
-    brush.add_patch([at(-1.1, -1.2), at(-1.1, 1.0), at(1.1, 1.0), at(1.1, -1.2)])
-  })
-
+  paint_tee(brush)
   paint_shadows(brush, hole)
   paint_ponds(brush, hole)
   paint_undergrowth(brush, hole)
   paint_haze(brush)
 }
 
-fn cover_ground(brush: Brush) {
+pub fn paint_tee(brush: Brush) {
+  brush.fill(brush.light.shade(rgb(0xc7b48e)), () => {
+    brush.add_patch([at(-1.1, -1.2), at(-1.1, 1.0), at(1.1, 1.0), at(1.1, -1.2)])
+  })
+}
+
+pub fn cover_ground(brush: Brush) {
   brush.pen.fill_rect(0, brush.lens.horizon, brush.lens.width, brush.lens.height)
 }
 
@@ -95,24 +98,30 @@ fn paint_glints(brush: Brush, center: Vector, radius: F64) {
   }
 }
 
-// Tufts and flowers grow on a grid, of which only the part just in front of the camera is drawn.
 fn paint_undergrowth(brush: Brush, hole: Hole) {
+  for place in places_ahead(brush) {
+    if hole.is_near_water(place, 0.2) { continue }
+    paint_tuft(brush, place, is_mown: hole.distance_from_fairway(place) < 0.0)
+  }
+}
+
+// Tufts and flowers grow on a grid, of which only the part just in front of the camera is drawn.
+pub fn places_ahead(brush: Brush) -> List<Vector> {
+  var places = List<Vector>()
   spacing = 2.2
   middle = (brush.lens.eye + brush.lens.forward * 22.0) / spacing
   for row in -10..=10 {
     for column in -10..=10 {
       (x, y) = (F64(rounded(middle.x) + column), F64(rounded(middle.y) + row))
       place = at(x + scatter(x, y), y + scatter(y, x)) * spacing
-      if brush.lens.sees(place, 0.3)
-          and place.length() > 2.0
-          and not hole.is_near_water(place, 0.2) {
-        paint_tuft(brush, place, is_mown: hole.distance_from_fairway(place) < 0.0)
-      }
+      if brush.lens.sees(place, 0.3) and place.length() > 2.0 { places.push(place) }
     }
   }
+
+  places
 }
 
-fn paint_tuft(brush: Brush, place: Vector, is_mown: Bool) {
+pub fn paint_tuft(brush: Brush, place: Vector, is_mown: Bool) {
   kind = scatter(place.x, place.y)
   height = if is_mown { 0.11 } else { 0.34 }
   brush.stand(place, () => {
@@ -132,7 +141,7 @@ fn paint_tuft(brush: Brush, place: Vector, is_mown: Bool) {
   })
 }
 
-fn paint_haze(brush: Brush) {
+pub fn paint_haze(brush: Brush) {
   lens = brush.lens
   end = lens.horizon + lens.camera.height * lens.focal_length / 20.0
   haze = brush.pen.create_linear_gradient(0, lens.horizon, 0, end)

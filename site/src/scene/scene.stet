@@ -2,11 +2,13 @@
 import browser
 import ../rules/geometry { Vector, at }
 import ../rules/hole { Hole }
+import ../rules/tree { Tree }
 import ./basket { paint_basket, paint_pin }
 import ./brush { Brush }
 import ./camera { Camera, Lens }
 import ./flying { paint_bump, paint_disc, paint_trail }
 import ./ground { paint_ground }
+import ./meadow { markers, paint_marker, paint_meadow, tree_line }
 import ./playback { Playback }
 import ./player { Stance, paint_aim, paint_player, paint_tracing }
 import ./sky { paint_sky }
@@ -21,7 +23,7 @@ pub data Scene {
   is_meadow: Bool = false,
 }
 
-type Figure = tree(index: Int) | basket | player | disc
+type Figure = tree(index: Int) | marker(index: Int) | basket | player | disc
 
 // The camera follows a disc without turning after it, and hangs back toward the line of aim, so
 // that the curve stays plain to see.
@@ -39,7 +41,7 @@ pub fn Scene.paint(self, brush: Brush) {
   brush.pen.line_cap = :round
   brush.pen.line_join = :round
   paint_sky(brush)
-  paint_ground(brush, @hole)
+  if @is_meadow { paint_meadow(brush) } else { paint_ground(brush, @hole) }
   if @playback is none { paint_aim(brush, @stance) }
   paint_tracing(brush, @tracing, @stance.color)
   for figure in @figures_from_back(brush.lens) { @paint_figure(brush, figure) }
@@ -53,12 +55,21 @@ pub fn Scene.paint(self, brush: Brush) {
   if not @is_meadow { paint_pin(brush, @hole.basket.vector()) }
 }
 
+fn Scene.trees(self) -> [Tree] {
+  if @is_meadow { tree_line } else { @hole.trees }
+}
+
 fn Scene.figures_from_back(self, lens: Lens) -> List<Figure> {
   var figures = List<(F64, Figure)>()
   if @playback is some(playback) { figures.push((lens.depth(playback.pose().place), :disc)) }
-  if not @is_meadow { figures.push((lens.depth(@hole.basket.vector()), :basket)) }
+  if @is_meadow {
+    for index, marker in markers { figures.push((lens.depth(marker.place), :marker(index))) }
+  } else {
+    figures.push((lens.depth(@hole.basket.vector()), :basket))
+  }
+
   figures.push((lens.depth(@stance.place), :player))
-  for index, tree in @hole.trees {
+  for index, tree in @trees() {
     if lens.sees(tree.place, tree.crown_radius() + 0.5) {
       figures.push((lens.depth(tree.place), :tree(index)))
     }
@@ -70,7 +81,8 @@ fn Scene.figures_from_back(self, lens: Lens) -> List<Figure> {
 
 fn Scene.paint_figure(self, brush: Brush, figure: Figure) {
   match figure {
-    :tree(index) => paint_tree(brush, @hole.trees[index])
+    :tree(index) => paint_tree(brush, @trees()[index])
+    :marker(index) => paint_marker(brush, markers[index])
     :basket => paint_basket(brush, @hole.basket.vector())
     :player => paint_player(brush, @stance, has_thrown: @playback is not none)
     :disc => {

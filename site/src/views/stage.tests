@@ -1,10 +1,11 @@
 // These take places from the rules, and look at what the canvas has there.
 import math { tau }
 import test_tabs { BrowserTab, TestColor, css, wait }
-import ../helpers { full_round, game_after, open_game }
+import ../helpers { birdie, full_round, game_after, open_box_after, open_game }
 import ../rules/game { Game }
-import ../rules/geometry { Vector, to_meters, toward }
+import ../rules/geometry { Vector, at, to_meters, toward }
 import ../rules/journal { Move }
+import ../rules/meadow { meadow }
 import ../rules/physics { Release }
 import ../rules/water { is_wet }
 
@@ -156,4 +157,21 @@ test "the dots on the grass lie under the path that the throw would take" {
   tab.click(css(".page li button"))
   wait(250ms)
   for dot in dots { expect color_of(tab, lens, dot) == cherry }
+}
+
+test "the meadow shows a try where it came to rest, short of the ring that's 50 m from the player" {
+  set_time_limit(120s)
+  flight = game_after(birdie + [Move.try_out(1, Release { power: 55 })]).notebook[2]
+  tab = open_box_after(birdie)
+  tab.click("Try Cherry Fish")
+  tab.type("Power", "55")
+  helpers.throw(tab)
+  wait(settling_time)
+
+  stance = Stance { place: at(0.0, 0.0), heading: 0.0, release: flight.release, color: "" }
+  scene = Scene { hole: meadow, stance, tracing: [], playback: Playback.finished(flight) }
+  lens = lens_of(tab, scene.best_camera())
+  expect color_of(tab, lens, flight.end().spot.vector() + at(0.25, 0.0), height: 0.05) == cherry
+  is_chalk = [49.0, 50.0, 51.0].map(meters => color_of(tab, lens, toward(0.03) * meters).b > 200)
+  expect is_chalk == [false, true, false]
 }
