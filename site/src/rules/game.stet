@@ -100,6 +100,7 @@ pub fn Game.new(seed: Int) -> Game {
 
 pub fn Game.looks(self, disc: DiscId) -> Looks { @discs[disc].looks }
 pub fn Game.is_trade_due(self) -> Bool { not @offers.is_empty() }
+pub fn Game.next_hole(self) -> Hole { Hole(@seed, @hole_index + 1) }
 
 spec fn Game.last_flight(self) -> Flight { @notebook[@notebook.size - 1] }
 
@@ -196,6 +197,8 @@ pub fn Game.trade(edit self, given: DiscId, taken: DiscId) {
       and identical(@hole, Hole(@seed, @hole_index))
   }
 
+  // The player meets the very hole that the lost box showed.
+  claim if succeeds { identical(@hole, old @next_hole()) }
   claim @scores == old @scores
 
   if not @is_trade_due() { fail Refusal.no_trade_is_due }

@@ -90,6 +90,20 @@ pub fn was_stopped(flight: Flight) -> Bool {
 // Nothing turned it aside, and neither the basket nor the water cut it short.
 fn is_clean(flight: Flight) -> Bool { flight.path.all(frame => frame.touch is :air | :ground) }
 
+// The flights to lay on the next hole's map, for the discs that are picked so far.
+pub fn flights_to_compare(notebook: [Flight], given: DiscId?, taken: DiscId?) -> List<Flight> {
+  claim identical(
+    result,
+    notebook.filter(flight => (given == flight.disc or taken == flight.disc) and is_clean(flight)),
+  )
+  claim every shown in result {
+    (any flight in notebook { identical(flight, shown) })
+      and every frame in shown.path { frame.touch is :air | :ground }
+  }
+
+  notebook.filter(flight => (given == flight.disc or taken == flight.disc) and is_clean(flight))
+}
+
 // The flight that was thrown most like this, if any is close. Of equals, it's the latest.
 // Only clean ones count, since the rest say little about a throw from elsewhere.
 pub fn most_alike(flights: [Flight], release: Release) -> Flight? {

@@ -9,6 +9,22 @@
   cursor: crosshair;
 }
 
+.scouting {
+  display: block;
+  width: 100%;
+  border-radius: 0.6rem;
+  background: #3c6a3c;
+  cursor: crosshair;
+  user-select: none;
+  /* A finger swings the aim sideways, and can still scroll the lost box. */
+  touch-action: pan-y;
+}
+
+.laid * { vector-effect: non-scaling-stroke; }
+.laid .edge { stroke: var(--forest); stroke-width: 4.5px; }
+.laid .path { stroke-width: 2.5px; }
+.laid circle { stroke: var(--forest); stroke-width: 1px; }
+
 polyline { fill: none; stroke-linecap: round; stroke-linejoin: round; }
 .fairway { stroke: #79a955; }
 .water { fill: #62b0d4; }

@@ -17,13 +17,13 @@
 .result h2 { margin: 0; font-size: 1.8rem; font-style: italic; }
 .result p { margin: 0; }
 
-.sides { display: grid; grid-template-columns: repeat(auto-fit, minmax(min(26rem, 100%), 1fr)); gap: 1rem; }
-fieldset { display: block; min-width: 0; margin: 0; padding: 0.7rem; border: 0; border-radius: 0.9rem; }
+.sides { display: grid; grid-template-columns: 1fr 1fr 0.62fr; gap: 0.7rem; }
+fieldset { display: grid; grid-template-rows: auto 1fr; gap: 0; min-width: 0; margin: 0; padding: 0.7rem; border: 0; border-radius: 0.9rem; }
 legend { float: left; width: 100%; margin: 0; padding: 0 0.2rem 0.6rem; font-weight: 700; }
 .given { background: #2f5142; }
 .given legend { color: var(--paper); }
 .taken { background: repeating-linear-gradient(#cfa670 0 3.2rem, #b88d58 3.2rem 3.35rem); }
-.cards { clear: both; display: grid; grid-template-columns: repeat(3, minmax(0, 1fr)); gap: 0.55rem; }
+.cards { display: grid; grid-template-columns: repeat(3, minmax(0, 1fr)); gap: 0.55rem; }
 
 .pocket {
   display: grid;
@@ -34,7 +34,8 @@ legend { float: left; width: 100%; margin: 0; padding: 0 0.2rem 0.6rem; font-wei
 }
 
 label { position: relative; display: block; padding: 0.7rem 0.5rem 0.5rem; cursor: pointer; }
-.pocket button { margin: 0 0.5rem 0.5rem; }
+.pocket button { margin: 0 0.5rem 0.5rem; background: #dbe8c8; color: var(--forest); font-weight: 700; }
+.pocket button:hover:enabled { background: #c9dcb0; }
 .pocket:hover { translate: 0 -2px; }
 .pocket:has(:checked) { background: #fff0b8; box-shadow: 0 0 0 3px var(--gold); }
 input { position: absolute; top: 0.45rem; left: 0.45rem; }
@@ -42,6 +43,16 @@ input { position: absolute; top: 0.45rem; left: 0.45rem; }
 footer { position: sticky; bottom: 0; }
 .tries { margin: 0 auto 0 0; align-self: center; font-weight: 700; white-space: nowrap; }
 footer button { height: auto; min-height: 2.5rem; white-space: normal; }
+
+@media (max-width: 75rem) {
+  .sides { grid-template-columns: 1fr 0.62fr; }
+  .sides > :global(.next-hole) { grid-area: 1 / 2 / span 2; align-self: start; position: sticky; top: 0; }
+}
+
+@media (max-width: 50rem) {
+  .sides { grid-template-columns: minmax(0, 1fr); }
+  .sides > :global(.next-hole) { grid-area: auto; position: static; }
+}
 
 @media (prefers-reduced-motion: no-preference) {
   .result { animation: rise 0.35s ease-out; }

@@ -3,10 +3,12 @@ import icons { Icon }
 import ../keys
 import ../rules/disc { DiscId }
 import ../rules/hole { hole_number, holes_per_round }
+import ../rules/physics { Aim }
 import ../rules/words { score_name }
 import ../session
 import ./disc_card { DiscCard }
 import ./leaf { Leaf }
+import ./next_hole { NextHole }
 import ./scorecard { Scorecard }
 
 type Stop = basket | clubhouse | lost_box
@@ -42,6 +44,7 @@ view LostBox(on.close) {
   var given: DiscId? = none
   var taken: DiscId? = none
   var tried: DiscId? = none
+  var aim: Aim = 0
 
   fn try_out(disc: DiscId) {
     @tried = disc
@@ -53,7 +56,9 @@ view LostBox(on.close) {
   if session.is_on_meadow { return }
 
   <Leaf title="The lost box" is_wide={true} on.close={on.close()}>
-    <p>"Leave one, take one. A disc that you leave may turn up again, and you keep its notes."</p>
+    <p>
+      "Leave one, take one. You can try any of them first. A disc that you leave may turn up again, and you keep its notes."
+    </p>
     <div class="sides">
       <Choice
         legend="Leave one from your bag"
@@ -71,6 +76,7 @@ view LostBox(on.close) {
         tried={@tried}
         on.try_out={try_out(value)}
       />
+      <NextHole given={@given} taken={@taken} aim={edit @aim}/>
     </div>
     <footer>
       <p class="tries" role="status">"{session.game.tries_left.with_noun("try", "tries")} left"</p>
