@@ -49,7 +49,7 @@ h1 { margin: 0; font-size: 1.35rem; font-style: italic; text-align: center; }
 dialog { background: var(--paper); color: var(--ink); }
 dialog h2 { font-size: 1.5rem; }
 dialog.spread { width: min(74rem, 100vw - 1rem); max-width: none; }
-dialog.spread:has(.next-hole) { width: min(86rem, 100vw - 1rem); }
+dialog.spread:has(.next-hole) { display: flex; flex-direction: column; width: min(86rem, 100vw - 1rem); }
 
 @media (max-width: 56rem) {
   .game {

@@ -1,5 +1,5 @@
 .disc-card {
-  --chart-text: 7px;
+  --chart-text: 10px;
   display: grid;
   align-content: start;
   justify-items: center;
@@ -15,7 +15,9 @@ b { font: 700 0.95rem var(--font-heading); }
 i { min-height: 2lh; color: var(--pencil); }
 
 @media (max-width: 36rem) {
-  .disc-card { --face: 2.4rem; --chart-text: 9px; font-size: 0.72rem; }
-  b { min-height: 2lh; font-size: 0.8rem; }
+  .disc-card { --face: 2.4rem; font-size: 0.85rem; }
   i { display: none; }
+
+  .spread { grid-template: auto auto 1fr / 1.15fr 1fr; justify-items: start; column-gap: 0.7rem; text-align: left; }
+  .spread :global(.chart) { grid-area: 1 / 1 / span 3; }
 }

@@ -5,11 +5,12 @@ import ../rules/words { summary }
 import ../session
 import ./disc_page { Chart, DiscFace }
 
-pub view DiscCard(disc: DiscId) {
+// On a phone, a card that `can_spread` has a row to itself, with its words beside its chart.
+pub view DiscCard(disc: DiscId, can_spread: Bool = false) {
   live looks = session.game.looks(disc)
   live flights = flights_of(session.game.notebook, disc)
 
-  <span class="disc-card">
+  <span class="disc-card" class.spread={can_spread}>
     <DiscFace looks={@looks}/>
     <b>{@looks.name()}</b>
     <i>{@looks.doodle.story}</i>

@@ -30,7 +30,7 @@ text {
   stroke: #fffdf5;
   stroke-width: 1.5;
   paint-order: stroke;
-  font-size: var(--chart-text, 4.4px);
+  font-size: var(--chart-text, 5px);
   text-anchor: middle;
 }
 

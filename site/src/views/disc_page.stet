@@ -46,7 +46,9 @@ pub view Chart(looks: Looks, flights: [Flight], marked: Flight? = none) {
   >
     for meters in [25, 50, 75, 100] {
       <circle class="ring" r={meters}/>
-      <text x={-F64(meters) * 0.5} y={-F64(meters) * 0.866}>"{meters} m"</text>
+      // A figure sits on its ring, as far to the left as leaves room for large type.
+      left = min(F64(meters) * 0.8, 43.0)
+      <text x={-left} y={-(F64(meters * meters) - left * left).sqrt()}>"{meters} m"</text>
     }
     <line class="ring" y2="-104"/>
     for i, flight in flights key i {

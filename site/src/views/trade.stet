@@ -56,27 +56,29 @@ view LostBox(on.close) {
   if session.is_on_meadow { return }
 
   <Leaf title="The lost box" is_wide={true} on.close={on.close()}>
-    <p>
-      "Leave one, take one. You can try any of them first. A disc that you leave may turn up again, and you keep its notes."
-    </p>
-    <div class="sides">
-      <Choice
-        legend="Leave one from your bag"
-        group="given"
-        discs={session.game.bag}
-        chosen={edit @given}
-        tried={@tried}
-        on.try_out={try_out(value)}
-      />
-      <Choice
-        legend="Take one from the box"
-        group="taken"
-        discs={session.game.offers}
-        chosen={edit @taken}
-        tried={@tried}
-        on.try_out={try_out(value)}
-      />
-      <NextHole given={@given} taken={@taken} aim={edit @aim}/>
+    <div class="contents">
+      <p>
+        "Leave one, take one. You can try any of them first. A disc that you leave may turn up again, and you keep its notes."
+      </p>
+      <div class="sides">
+        <Choice
+          legend="Leave one from your bag"
+          group="given"
+          discs={session.game.bag}
+          chosen={edit @given}
+          tried={@tried}
+          on.try_out={try_out(value)}
+        />
+        <Choice
+          legend="Take one from the box"
+          group="taken"
+          discs={session.game.offers}
+          chosen={edit @taken}
+          tried={@tried}
+          on.try_out={try_out(value)}
+        />
+        <NextHole given={@given} taken={@taken} aim={edit @aim}/>
+      </div>
     </div>
     <footer>
       <p class="tries" role="status">"{session.game.tries_left.with_noun("try", "tries")} left"</p>
@@ -114,7 +116,7 @@ view Choice(
               checked={@chosen == disc}
               on.change={@chosen = disc}
             />
-            <DiscCard disc={disc}/>
+            <DiscCard disc={disc} can_spread={true}/>
           </label>
           <button
             class="small"

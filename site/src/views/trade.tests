@@ -1,6 +1,6 @@
 import json
-import test_tabs { BrowserTab, css, open_tab }
-import ../helpers { full_round, open_game, sign, throw, to_the_green }
+import test_tabs { BoundingBox, BrowserTab, css, open_tab }
+import ../helpers { birdie, full_round, open_box_after, open_game, sign, throw, to_the_green }
 import ../rules/journal { Journal }
 
 with test_tabs
@@ -57,4 +57,49 @@ test "a tab that catches up to a later basket doesn't offer the old trade" {
   tab.store(:unsent, "journal", json.encode(later), is_heard: false)
   tab.click("Trade Lemon Rocket for Blush Bolt")
   expect not tab.is_visible("Trade Lemon Rocket for Blush Bolt")
+}
+
+fn is_inside(inner: BoundingBox, outer: BoundingBox) -> Bool {
+  outer.x - 1.0 <= inner.x
+    and inner.x + inner.width <= outer.x + outer.width + 1.0
+    and outer.y - 1.0 <= inner.y
+    and inner.y + inner.height <= outer.y + outer.height + 1.0
+}
+
+test "on a phone, each card and the map can be brought into full view, with no button over it" {
+  set_time_limit(120s)
+  tab = open_box_after(birdie)
+  tab.resize(390, 800)
+  if each(false, true) {
+    for button in ["Choose Lemon Rocket", "Choose Toffee Crown"] { tab.click(button) }
+  }
+
+  // Cards only show inside this part, which scrolls.
+  contents = tab.bounding_box(css(".contents"))
+  expect not tab.overflows_horizontally(css("dialog, .contents"))
+  for fixed in tab.bounding_boxes(css("dialog footer > *, dialog .row button")) {
+    expect is_inside(fixed, tab.bounding_box(css("dialog"))) and not fixed.overlaps(contents)
+  }
+
+  var parts: List<Text> = [css(".scouting")]
+  for side in [".given", ".taken"] {
+    for i in 1..=3 { parts.push(css("{side} .pocket:nth-child({i}) .disc-card")) }
+  }
+
+  for part in parts {
+    tab.scroll_by(css(".contents"), 0.0, tab.bounding_box(part).y - contents.y - 10.0)
+    shown = tab.bounding_box(part)
+    expect is_inside(shown, contents)
+    expect not tab.bounding_boxes(css(".pocket button")).any(button => button.overlaps(shown))
+  }
+}
+
+test "on a phone, the charts' figures are at least 12 pixels high, and none is cut off" {
+  tab = open_game(birdie)
+  tab.resize(390, 800)
+  tab.click(each("Open the lost box", "All notes"))
+  charts = tab.bounding_boxes(css(".chart"))
+  for figure in tab.bounding_boxes(css(".chart text:not(.unknown)")) {
+    expect figure.height >= 12.0 and charts.any(chart => is_inside(figure, chart))
+  }
 }
