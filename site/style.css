@@ -20,10 +20,24 @@ h1, h2, h3 { font-family: var(--font-heading); }
 
 .game {
   display: grid;
-  grid-template: "course notebook" minmax(16rem, 1fr) "controls notebook" auto / minmax(0, 1fr) 23rem;
+  grid-template: "notices notices" auto "course notebook" minmax(16rem, 1fr) "controls notebook" auto / minmax(0, 1fr) 23rem;
   height: 100dvh;
   outline: none;
 }
+
+.notices { grid-area: notices; background: var(--gold); color: var(--forest); }
+
+.notices :is([role=alert], [role=status]) {
+  display: flex;
+  align-items: center;
+  justify-content: center;
+  gap: 1rem;
+  margin: 0;
+  padding: 0.35rem 1rem;
+  line-height: 1.25;
+}
+
+.notices button { flex: none; background: var(--forest); color: var(--paper); }
 
 .course {
   grid-area: course;
@@ -53,7 +67,7 @@ dialog.spread:has(.next-hole) { display: flex; flex-direction: column; width: mi
 
 @media (max-width: 56rem) {
   .game {
-    grid-template: "course" max(16rem, 100svh - 15.5rem) "controls" "notebook" / minmax(0, 1fr);
+    grid-template: "notices" "course" max(16rem, 100svh - 15.5rem) "controls" "notebook" / minmax(0, 1fr);
     height: auto;
   }
 

@@ -1,3 +1,4 @@
+import notices
 import widgets/dialog
 import widgets/toasts
 import ./keys
@@ -31,6 +32,11 @@ claim never uses fly except [Sitting.new, Sitting.make]
 
 view Page() {
   <main id="game" tabindex="-1" class="game light" on.keydown={keys.press(event)}>
+    // Left to itself, the notice of a failed save would lie over the controls.
+    <div role="presentation" class="notices" on.keydown={keys.keep_space(event)}>
+      <notices.Notices/>
+      <notices.Notices status/>
+    </div>
     <section class="course" aria-label="The course">
       <Stage key={(session.game.hole_index, session.is_on_meadow)}/>
       if session.is_on_meadow {

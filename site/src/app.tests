@@ -1,5 +1,5 @@
-import test_tabs { css, open_tab, wait }
-import ./helpers { full_round, open_game, sign, throw }
+import test_tabs { css, open_tab, role, wait }
+import ./helpers { birdie, full_round, open_box_after, open_game, sign, throw }
 
 with test_tabs
 
@@ -51,6 +51,40 @@ test "play goes on when nothing can be saved" {
   throw(tab)
   throw(tab)
   expect sign(tab)[1] == "2"
+}
+
+test "the notice of a failed save never covers Throw, and Space throws once it's dismissed" {
+  set_time_limit(120s)
+  (width, height, buttons): (Int, Int, List<Text>) = each(
+    (
+      1280,
+      800,
+      ["Try Sky Turtle", "Throw", "Skip ahead", "Back to the lost box", "Try Sky Turtle"],
+    ),
+    (390, 800, ["Choose Lilac Wren", "Choose Sky Turtle", "Trade Lilac Wren for Sky Turtle"]),
+    (
+      700,
+      500,
+      [
+        "Choose Lilac Wren",
+        "Choose Sky Turtle",
+        "Trade Lilac Wren for Sky Turtle",
+        "Throw",
+        "Skip ahead",
+      ],
+    ),
+  )
+  tab = open_box_after(birdie)
+  tab.resize(width, height)
+  tab.set_storage_full(true)
+  for button in buttons { tab.click(button) }
+  expect tab.has_text(css(".notices"), "couldn't be saved")
+  (notice, button) = (tab.bounding_box(role(:alert)), tab.bounding_box("Throw"))
+  expect notice.y >= 0.0 and not notice.overlaps(button) and button.y + button.height <= F64(height)
+
+  tab.click("Dismiss")
+  tab.press("space")
+  expect tab.is_visible("Skip ahead")
 }
 
 test "a throw into the pond costs two strokes, and the next is from the water's edge" {
