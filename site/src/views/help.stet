@@ -39,7 +39,18 @@ pub view Help(on.start_over) {
       <p>
         "The notebook sketches every flight from above, with your aim pointing straight up. A cross marks one that hit something. Set up a throw much like an earlier one that touched nothing but the ground, and that one is traced on the grass."
       </p>
-      <p>"After every basket, you must trade one of your three discs."</p>
+    </div>
+    <div>
+      <h3>"Tries and the trade"</h3>
+      <p>
+        "After every basket, you must trade one of your three discs. Each basket earns two tries first, or three if you were under par, counting penalties. Any that you don't use lapse at the trade."
+      </p>
+      <p>
+        "Press Try on any card in the lost box, and throw that disc once on the meadow. It costs no stroke, and goes in the notebook. Going back without throwing spends nothing."
+      </p>
+      <p>
+        "Pick two discs, and their clear flights, which touched nothing but the ground, are laid on the next hole's map. Drag on the map, or use its slider, to swing the aim and see whose curve fits."
+      </p>
     </div>
     <div>
       <h3>"Keys"</h3>
