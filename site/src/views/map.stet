@@ -65,10 +65,10 @@ pub view HoleMap() {
 // A hole that's still to come, with noted flights laid on it from the tee. A drag swings their aim.
 pub view ScoutingMap(hole: Hole, flights: [Flight], edit aim: Aim) {
   var is_dragging = false
-  live heading = launch_heading(hole, tee, @aim)
+  live heading = launch_heading(hole, tee, 0)
 
   // It doesn't follow the aim, or the map would slide about under the pointer.
-  live extent = extent_of(hole, room_for(flights, hole), 1.0)
+  live extent = extent_of(hole, room_for(flights, @heading), 1.0)
 
   fn swing(event: PointerEvent) {
     if @is_dragging { @aim = bearing_of(event, @extent, hole, tee).clamp(-90, 90) }
@@ -88,25 +88,27 @@ pub view ScoutingMap(hole: Hole, flights: [Flight], edit aim: Aim) {
     on.pointercancel={@is_dragging = false}
   >
     <Land hole={hole}/>
-    <polyline
-      class="aim"
-      points={svg_points([tee.vector(), toward(@heading) * @extent.height * 2.0])}
-    />
-    for i, flight in flights key i {
-      <Laid
-        path={tracing(flight, tee.vector(), @heading)}
-        color={session.game.looks(flight.disc).plastic.color}
-        extent={@extent}
+    // They're laid once and turned together, since a long game may have hundreds.
+    <g class="swung" transform="rotate({@aim})">
+      <polyline
+        class="aim"
+        points={svg_points([tee.vector(), toward(@heading) * @extent.height * 2.0])}
       />
-    }
+      for i, flight in flights key i {
+        <Laid
+          path={tracing(flight, tee.vector(), @heading)}
+          color={session.game.looks(flight.disc).plastic.color}
+          extent={@extent}
+        />
+      }
+    </g>
     <Ends lie={tee.vector()} basket={hole.basket.vector()} extent={@extent}/>
   </svg>
 }
 
 // Where the flights go when they're aimed at the basket, and how far up the map each could be
 // swung.
-fn room_for(flights: [Flight], hole: Hole) -> List<Vector> {
-  heading = launch_heading(hole, tee, 0)
+fn room_for(flights: [Flight], heading: F64) -> List<Vector> {
   flights.flat_map(
     flight => tracing(flight, tee.vector(), heading) + [at(0.0, F64(meters_flown(flight)))]
   )

@@ -21,7 +21,7 @@ fn attributes(tab: BrowserTab, parent: Str, tag: Str, count: Int, names: [Str]) 
   })
 }
 
-// The laid paths' points, in meters from the tee.
+// The laid paths' points before they're swung, in meters from the tee.
 fn paths(tab: BrowserTab) -> List<List<Vector>> {
   List.filled_by(tab.count(css(".laid")), i => {
     points = tab.attribute(css(".laid:nth-of-type({i + 1}) .path"), "points") else ""
@@ -30,6 +30,15 @@ fn paths(tab: BrowserTab) -> List<List<Vector>> {
       at(x.to_float() else panic("no x"), -(y?.to_float() else panic("no y")))
     })
   })
+}
+
+// Where the browser has put the dot at each path's end, in meters from the tee. The basket, which
+// is so many meters off, gives the scale.
+fn ends_on_screen(tab: BrowserTab, meters_to_basket: F64) -> List<Vector> {
+  dots = tab.bounding_boxes(css(".scouting :is(.laid circle, .basket, .lie)"))
+    .map(box => at(box.x + box.width / 2.0, -box.y - box.height / 2.0))
+  (basket, start) = (dots[dots.size - 2], dots[dots.size - 1])
+  dots[..dots.size - 2].map(dot => (dot - start) * (meters_to_basket / basket.distance_to(start)))
 }
 
 test "the picked discs' clear flights are laid from the next tee, and swing together" {
@@ -56,11 +65,11 @@ test "the picked discs' clear flights are laid from the next tee, and swing toge
   expect laid.all(path => path[0] == at(0.0, 0.0))
 
   saved = tab.stored(:unsent, "journal")
-  tab.type("Swing the aim", "20")
-  swung = paths(tab)
-  for i, path in laid {
-    for j, point in path {
-      expect swung[i][j].distance_to(point.turned(20.0.to_radians())) < 0.02
+  for degrees in [0, 20, -35] {
+    tab.type("Swing the aim", "{degrees}")
+    shown = ends_on_screen(tab, at(-19.0, 66.0).length())
+    for i, path in laid {
+      expect shown[i].distance_to(path[path.size - 1].turned(F64(degrees).to_radians())) < 0.02
     }
   }
 
