@@ -18,9 +18,12 @@ It's written in Stet, whose pages are experimental. It has only been tried in Ch
 
 The claims are in site/src/rules, with a few in session.stet and app.stet. They cover calls that return, so they don't rule out a panic. Those about the page rest on Stet's experimental model of one.
 
-- **The bag always holds exactly three different discs.** A trade swaps just the two that it names, and that the page names the chosen ones is only tested. After a basket, no throw is accepted until the trade is made.
+- **The bag always holds exactly three different discs.** A trade swaps just the two that it names, and that the page names the chosen ones is only tested. After a basket, no throw on a hole is accepted until the trade is made.
 - **A disc's hidden qualities never change** during a game. Starting over deals a new box, and the page asks first.
-- **The notebook holds only flights that really happened.** It starts empty, and only changes by gaining the flight of a disc in the bag, thrown from where the player stood, at the cost of a stroke. Every throw is noted. The flight that's picked for tracing is a noted one that touched nothing but the ground. Which flights each view is given, and how it draws them, is only tested.
+- **The notebook holds only flights that really happened.** It starts empty, and only changes by gaining the flight of a disc in the bag, thrown from where the player stood, at the cost of a stroke, or that of a disc at the lost box, thrown on the meadow, at the cost of a try. Every throw and try is noted. The flights that are picked for tracing, and for the next hole's map, are noted ones that touched nothing but the ground. Which flights each view is given, and how it draws them, is only tested.
+- **A try changes nothing but the notebook and the tries left,** so the trade is still forced. It's accepted just when a try is left and the disc is in the bag or on offer. The flights that are picked for a hole's map, and for the word on its last throw, are never tries. That the page makes a try of a throw on the meadow is only tested.
+- **Nobody gets more tries than the basket earned.** At the lost box, the tries noted since the basket and those left add up to two, or to three under par. At any other time, none are left.
+- **The trade leads to the very hole that was worked out for the lost box.** That its map draws that hole is only tested.
 - **After a throw into water, play resumes from the last dry point crossed, with one penalty stroke.** Water is the inside of the hole's pools, and the ground crossed follows the flight to within a centimeter, with no gaps. Any other throw costs one stroke and is played from where it stopped, and nobody is ever left standing in water. A disc only sinks in water, and never comes back out. A throw that misses the basket and ends within 20 seconds costs a penalty just when it sinks. That every throw ends by then, and that no basket stands in water, are only tested.
 - **The box and the notebook carry over** when a flight lands, and after a trade. A save is a seed and a list of moves, and loading a tab's own save gives the very same game. Taking up another tab's save keeps the box if it has the same seed, and every flight too if it only adds moves.
 
@@ -29,9 +32,11 @@ That last proof stops at the browser's storage. It's only tested that each move 
 ## What's only tested
 
 - **The game:** the physics, the holes, the notebook's figures and cards, the scorecard's sums, the map and the controls.
-- **Tracings** lie where the same throw would go with nothing in its way.
-- **The canvas** is read back for the shore on every hole that has water, the disc and its trail through one flight, and one tracing. Those tests use the page's own camera, whose perspective is tested separately. The trees, the basket and the player have only been checked by eye.
-- **Old saves** are played again through today's rules, so a change to the box, the holes or the physics changes them. site/src/saves.tests pins a save of two rounds, and samples of all three that reach into later rounds.
+- **Tracings** lie where the same throw would go with nothing in its way, and a try flies as that throw would. No try reaches the meadow's trees, which are only scenery.
+- **The next hole's map** lays each flight from the tee and swings it, which saves nothing.
+- **On a phone,** each card and that map can be brought into full view, and the charts' figures are at least 12 pixels high. The notice of a failed save doesn't cover Throw.
+- **The canvas** is read back for the shore on every hole that has water, the disc and its trail through one flight, one tracing, and one try with the meadow's 50 m ring. Those tests use the page's own camera, whose perspective is tested separately. The trees, the basket, the player and the meadow's signs have only been checked by eye.
+- **Old saves** are played again through today's rules, so a change to the box, the holes or the physics changes them. site/src/saves.tests pins a save of two rounds, and samples of all three that reach into later rounds. One from before there were tries gets them if it's waiting at a trade.
 
 The sounds run in the tests, but nobody has listened to them.
 
@@ -43,19 +48,20 @@ The sounds run in the tests, but nobody has listened to them.
 - A disc's card tells which way it rolled from the tilt that it was thrown at, and says so if a tree or the basket stopped it first.
 - A visit to the meadow is for one throw of one disc, so the bag and the keys 1 to 3 do nothing there. A try is spent and saved as it's thrown. A reload, or a move in another tab, ends the visit.
 - The discs picked for a trade stay picked through a try, even another tab's. Closing the lost box or reloading drops them.
+- The next hole's map has room for the laid flights as they're aimed at the basket. A wide swing runs them off its side.
 - All tabs share one game. A tab that has missed another's moves catches up at its next move, and says that the move wasn't made. It drops any moves of its own that it couldn't save.
 - If the save is erased while a tab is open, that tab saves its game again at its next move, or when another tab opens. A frozen tab that missed the erasing follows the new game instead.
-- A save that can't be read gives a new game, and one with a refused move goes on from before it. The old text is kept under journal.unread or journal.uncut, but nothing on the page restores it.
+- A save that can't be read gives a new game, and one with a refused move goes on from before it. The old text is kept under journal.unread or journal.uncut, but nothing on the page restores it. A release from before tries can't read a save that has one.
 - Five of the box's sixteen discs are warped, and curve the opposite way to the rest.
 
 ## The code
 
 In site/src, rules/ is the game, with no vars or views. scene/ paints the canvas, and views/ has the markup. session.stet holds the state, which sling.stet and keys.stet drive, and saving.stet keeps in the browser.
 
-The page uses Stet's look, icons, dialog, shortcuts, toasts and data_table. It leaves out these:
+The page uses Stet's look, icons, dialog, shortcuts, toasts, notices and data_table. It leaves out these:
 
 - **tabs,** for the bag, since they'd take the arrow keys that aim.
 - **data_table** for a disc's throws, which are a short list of buttons.
-- **zoomable and gestures,** since a drag is a throw, and the camera moves by itself.
+- **zoomable and gestures,** since a drag throws or swings an aim, and the camera moves by itself.
 - **toasts** for the word on a throw, which should stay until the next one.
 - **menus and tooltips,** since the toolbar has only four buttons, all in plain view.
