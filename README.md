@@ -5,7 +5,7 @@ Nine holes of disc golf, from dawn to sunset, played with unlabeled secondhand d
 - **To throw,** drag back on the course for power and sideways to aim, and let go. Or use the sliders, or the keys: the arrows for aim and power, A and D for tilt, 1 to 3 for a disc, and Space.
 - **To use what you've learned,** set up a throw much like an earlier one that touched nothing but the ground. That flight is then traced on the grass and the map, from where you now stand.
 - **To try a disc before you trade,** press Try on its card in the lost box, and throw it once on the meadow. Each basket earns two tries, or three if the hole was finished under par, penalties included. They're for any of the six discs there, and lapse at the trade. A try goes in the notebook like any flight, but is no part of any hole.
-- **To scout the next hole,** pick two discs in the lost box. Their noted flights that touched nothing but the ground are laid on its map, from the tee. Point at the map, or use the slider under it, to swing the aim up to 90° either way.
+- **To scout the next hole,** pick two discs in the lost box. Their noted flights that touched nothing but the ground are laid on its map, from the tee. Drag on the map, or use the slider under it, to swing the aim up to 90° either way.
 - **The game is saved** in your browser, where it outlasts a crash. The bag and the notebook go on into the next round, and a disc that you traded away may turn up again.
 
 It's written in Stet, whose pages are experimental. It has only been tried in Chromium.
