@@ -4,6 +4,7 @@ Nine holes of disc golf, from dawn to sunset, played with unlabeled secondhand d
 
 - **To throw,** drag back on the course for power and sideways to aim, and let go. Or use the sliders, or the keys: the arrows for aim and power, A and D for tilt, 1 to 3 for a disc, and Space.
 - **To use what you've learned,** set up a throw much like an earlier one that touched nothing but the ground. That flight is then traced on the grass and the map, from where you now stand.
+- **To take a throw back,** press Mulligan once it has landed. You return to where you threw from, with that disc and its settings, and the stroke comes off. The flight leaves the hole's map, but stays in the notebook. There's one a round, and an unused one lapses. It's only for the latest throw on the hole being played, and not for a try, or a throw into the basket or the water.
 - **To try a disc before you trade,** press Try on its card in the lost box, and throw it once on the meadow. Each basket earns two tries, or three if the hole was finished under par, penalties included. They're for any of the six discs there, and lapse at the trade. A try goes in the notebook like any flight, but is no part of any hole.
 - **To scout the next hole,** pick two discs in the lost box. Their noted flights that touched nothing but the ground are laid on its map, from the tee. Drag on the map, or use the slider under it, to swing the aim up to 90° either way.
 - **The game is saved** in your browser, where it outlasts a crash. The bag and the notebook go on into the next round, and a disc that you traded away may turn up again.
@@ -13,6 +14,10 @@ It's written in Stet, whose pages are experimental. It has only been tried in Ch
     stet run --watch                  # serves it, and needs Node 22.15 or later
     stet prove --thorough
     stet test --thorough --scripts    # the page's tests need Chromium
+
+## An open question for the owner
+
+**Should a mulligan take back a throw into water?** Today it can't. SPEC.md says that play then resumes from the last dry point crossed, with one penalty stroke, and the mulligan's ticket doesn't mention water, so that rule stands. The mulligan stays unspent, and can take back the next throw, which leaves the penalty. To allow it, SPEC.md's rule would need an exception.
 
 ## The rules, and what's proved
 
@@ -47,11 +52,12 @@ The sounds run in the tests, but nobody has listened to them.
 - A flight that the basket or the water cut short isn't traced, since it doesn't show how far the throw goes.
 - A disc's card tells which way it rolled from the tilt that it was thrown at, and says so if a tree or the basket stopped it first.
 - A visit to the meadow is for one throw of one disc, so the bag and the keys 1 to 3 do nothing there. A try is spent and saved as it's thrown. A reload, or a move in another tab, ends the visit.
+- Until the next throw, a reload or another tab shows a mulligan just as it was taken: the caption, the disc in hand and its settings.
 - The discs picked for a trade stay picked through a try, even another tab's. Closing the lost box or reloading drops them.
 - The next hole's map has room for the laid flights as they're aimed at the basket. A wide swing runs them off its side.
 - All tabs share one game. A tab that has missed another's moves catches up at its next move, and says that the move wasn't made. It drops any moves of its own that it couldn't save.
 - If the save is erased while a tab is open, that tab saves its game again at its next move, or when another tab opens. A frozen tab that missed the erasing follows the new game instead.
-- A save that can't be read gives a new game, and one with a refused move goes on from before it. The old text is kept under journal.unread or journal.uncut, but nothing on the page restores it. A release from before tries can't read a save that has one.
+- A save that can't be read gives a new game, and one with a refused move goes on from before it. The old text is kept under journal.unread or journal.uncut, but nothing on the page restores it. A release from before tries, or before mulligans, can't read a save that has one.
 - Five of the box's sixteen discs are warped, and curve the opposite way to the rest.
 
 ## The code
