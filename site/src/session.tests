@@ -43,6 +43,7 @@ fn make_on_page(tab: BrowserTab, model: Game, move: Move) {
       tab.type("Power", "{wanted.power}")
       tab.click("Throw")
     }
+    :mulligan => tab.click("Mulligan")
   }
 }
 

@@ -1,10 +1,10 @@
-// The game, and the three moves that change it: a throw, a try and a trade. One round follows
-// another, with the same box, bag and notebook.
+// The game, and the four moves that change it: a throw, a mulligan, a try and a trade. One round
+// follows another, with the same box, bag and notebook.
 import random
 import ./disc { Disc, DiscId, Looks, disc_count, fill_box }
 import ./flight { Flight }
 import ./geometry { Spot }
-import ./hole { Hole, tee }
+import ./hole { Hole, hole_number, round_number, tee }
 import ./physics { Release, most_frames }
 import ./water { ground_crossed, is_last_dry, is_wet, last_dry }
 
@@ -17,6 +17,7 @@ pub type Refusal =
   | not_on_offer
   | no_tries_left
   | not_at_box
+  | no_mulligan
 
 pub type Game {
   pub readonly seed: Int,
@@ -32,6 +33,8 @@ pub type Game {
   pub readonly lie: Spot = tee,
   pub readonly strokes: Int = 0,
   pub readonly scores: List<Int> = [],
+  // Where the notebook has the throw that this round's mulligan took back, once it's spent.
+  pub readonly taken_back: Size? = none,
 }
   // The bag always holds exactly three discs, and none of them is on offer as well.
   claim @bag.size == 3 and @bag[0] != @bag[1] and @bag[0] != @bag[2] and @bag[1] != @bag[2]
@@ -44,6 +47,14 @@ pub type Game {
   claim if @offers.is_empty() { @tries_left == 0 }
   claim if not @offers.is_empty() {
     ends_in_tries(@notebook, (if @strokes < @hole.par { 3 } else { 2 }) - @tries_left)
+  }
+  // A mulligan stays spent, on the same throw, for the rest of its round.
+  claim every method {
+    @hole_index >= old @hole_index
+      and if old @is_mulligan_spent()
+          and round_number(@hole_index) == round_number(old @hole_index) {
+            @taken_back == old @taken_back
+          }
   }
   // A disc's hidden qualities never change.
   claim every method { identical(@discs, old @discs) and @seed == old @seed }
@@ -101,8 +112,17 @@ pub fn Game.new(seed: Int) -> Game {
 pub fn Game.looks(self, disc: DiscId) -> Looks { @discs[disc].looks }
 pub fn Game.is_trade_due(self) -> Bool { not @offers.is_empty() }
 pub fn Game.next_hole(self) -> Hole { Hole(@seed, @hole_index + 1) }
+pub fn Game.is_mulligan_spent(self) -> Bool { @taken_back is not none }
 
-spec fn Game.last_flight(self) -> Flight { @notebook[@notebook.size - 1] }
+fn Game.last_flight(self) -> Flight { @notebook[@notebook.size - 1] }
+
+// A throw into water always costs its penalty and is played on from the shore, so it has to stand.
+pub fn Game.can_take_mulligan(self) -> Bool {
+  not @is_mulligan_spent()
+    and not @is_trade_due()
+    and @strokes > 0
+    and not is_wet(@hole.pools, @last_flight().end().spot)
+}
 
 pub fn Game.throw(edit self, disc: DiscId, release: Release) {
   claim succeeds == (not old @is_trade_due() and old @bag.has(disc))
@@ -162,6 +182,25 @@ pub fn Game.throw(edit self, disc: DiscId, release: Release) {
   @notebook.push(flight)
 }
 
+pub fn Game.take_mulligan(edit self) {
+  claim succeeds == old @can_take_mulligan()
+  claim if fails { identical(self, old self) }
+  claim if succeeds {
+    @lie == @last_flight().start()
+      and @strokes == old @strokes - 1
+      and @taken_back == @notebook.size - 1
+  }
+
+  // The bag, the notebook and the finished holes' scores stay as they were.
+  claim identical(self, Game { ..old self, lie: @lie, strokes: @strokes, taken_back: @taken_back })
+
+  if not @can_take_mulligan() { fail Refusal.no_mulligan }
+
+  @lie = @last_flight().start()
+  @strokes -= 1
+  @taken_back = @notebook.size - 1
+}
+
 pub fn Game.try_out(edit self, disc: DiscId, release: Release) {
   claim succeeds == (old @tries_left > 0 and (old @bag.has(disc) or old @offers.has(disc)))
   claim if fails { identical(self, old self) }
@@ -201,6 +240,11 @@ pub fn Game.trade(edit self, given: DiscId, taken: DiscId) {
   claim if succeeds { identical(@hole, old @next_hole()) }
   claim @scores == old @scores
 
+  // Each round's first tee brings a fresh mulligan, and no other tee does.
+  claim if succeeds {
+    @taken_back == if @hole_index % 9 == 0 { none } else { old @taken_back }
+  }
+
   if not @is_trade_due() { fail Refusal.no_trade_is_due }
   if not @offers.has(taken) { fail Refusal.not_on_offer }
   pocket = @bag.find(given) else fail Refusal.not_in_bag
@@ -212,6 +256,7 @@ pub fn Game.trade(edit self, given: DiscId, taken: DiscId) {
   @hole = Hole(@seed, @hole_index)
   @lie = tee
   @strokes = 0
+  if hole_number(@hole_index) == 1 { @taken_back = none }
 }
 
 // Any disc that isn't in the bag may turn up, including one that was traded away.

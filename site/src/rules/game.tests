@@ -144,3 +144,69 @@ test "a round with tries goes just as one without, and unused ones lapse" {
 
   expect allowances.size == 2
 }
+
+test "a mulligan takes back a throw's stroke and lie, and the hole scores without it" {
+  var game = Game(1)
+  game.throw(0, Release { power: 70 })
+  noted = copy game.notebook
+  game.take_mulligan()
+  expect game.strokes == 0 and game.lie == tee and game.notebook == noted
+
+  game.throw(0, Release { aim: 20, power: 70 })
+  expect game.take_mulligan() fails Refusal.no_mulligan
+  game.throw(0, Release { power: 6 })
+  expect game.scores == [2] and game.tries_left == 3 and game.notebook.size == 3
+}
+
+test "a mulligan takes back only the latest throw" {
+  var game = Game(1)
+  game.throw(0, Release { aim: 20, power: 70 })
+  after_drive = game.lie
+  game.throw(0, Release { aim: 40, power: 20 })
+  game.take_mulligan()
+  expect game.take_mulligan() fails Refusal.no_mulligan
+  expect game.strokes == 1 and game.lie == after_drive
+}
+
+test "there's no mulligan on a tee, for a throw that went in, or for a try" {
+  var game = Game(1)
+  expect game.take_mulligan() fails Refusal.no_mulligan
+  game = after_birdie()
+  expect game.take_mulligan() fails Refusal.no_mulligan
+  game.try_out(0, Release { power: 80 })
+  expect game.take_mulligan() fails Refusal.no_mulligan
+  game.trade(0, game.offers[0])
+  expect game.take_mulligan() fails Refusal.no_mulligan
+  expect not game.is_mulligan_spent()
+}
+
+test "a throw into water stands, and taking back the next one leaves its penalty" {
+  var game = Game(1)
+  game.throw(0, Release { aim: 34, power: 50 })
+  shore = game.lie
+  expect game.take_mulligan() fails Refusal.no_mulligan
+  expect game.strokes == 2 and not game.is_mulligan_spent()
+
+  game.throw(0, Release { aim: -90, power: 30 })
+  game.take_mulligan()
+  expect game.strokes == 2 and game.lie == shore
+}
+
+test "a player who asks on every hole gets one mulligan a round, and saves none up" {
+  set_time_limit(120s)
+  (first_asked, expected): (Int, List<Int>) = each((0, [0, 9, 18]), (8, [8, 9, 18]), (9, [9, 18]))
+  var game = Game(2), granted = List<Int>()
+  for index in 0..19 {
+    for _ in 0..2 {
+      game.throw(game.bag[0], Release { power: 1 })
+      if index < first_asked { continue }
+      game.take_mulligan() catch _ { continue }
+      granted.push(index)
+    }
+
+    hole_out(edit game)
+    game.trade(game.bag[0], game.offers[0])
+  }
+
+  expect granted == expected
+}

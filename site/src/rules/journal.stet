@@ -9,6 +9,7 @@ pub type Move =
   | throw(disc: DiscId, release: Release)
   | trade(given: DiscId, taken: DiscId)
   | try_out(disc: DiscId, release: Release)
+  | mulligan
 
 pub data Journal { seed: Int, moves: List<Move> = [] }
 pub Journal is Json
@@ -57,12 +58,17 @@ pub fn play(edit game: Game, move: Move) {
           and game.notebook.last()?.release == release
           and game.tries_left == (old game).tries_left - 1
       }
+    :mulligan => succeeds == (old game).can_take_mulligan()
+      and if succeeds {
+        game.is_mulligan_spent() and game.strokes == (old game).strokes - 1
+      }
   }
 
   match move {
     :throw(disc, release) => game.throw(disc, release)
     :trade(given, taken) => game.trade(given, taken)
     :try_out(disc, release) => game.try_out(disc, release)
+    :mulligan => game.take_mulligan()
   }
 }
 

@@ -27,3 +27,12 @@ test "a save keeps its tries, and can't be given more than the basket earned" {
   expect journal.moves.size == game.notebook.size == 2 + min(count, 3)
   expect game.tries_left == 3 - min(count, 3)
 }
+
+test "a save keeps its mulligan, and can't be given a second in the round" {
+  drive = Move.throw(0, Release { power: 70 })
+  text = json.encode(Journal { seed: 1, moves: [drive, :mulligan, drive, :mulligan] })
+  var journal = json.decode<Journal>(text)
+  game = journal.replay()
+  expect journal.moves == [drive, :mulligan, drive]
+  expect game.strokes == 1 and game.is_mulligan_spent()
+}
