@@ -39,17 +39,33 @@ pub fn last_throw(notebook: [Flight]) -> Flight? {
   notebook.last_where(flight => not flight.is_try)
 }
 
+// The throw that a mulligan has taken back, until the player throws again.
+pub fn throw_to_retake(game: Game) -> Flight? {
+  if game.taken_back == game.notebook.size - 1 { game.notebook.last() } else { none }
+}
+
 pub fn flights_on_hole(game: Game) -> List<Flight> {
-  spec all = game.notebook.filter(flight => not flight.is_try)
+  spec standing = match game.taken_back {
+    some(at) => game.notebook[..at] + game.notebook[at + 1..]
+    none => game.notebook
+  }
+
+  spec all = standing.filter(flight => not flight.is_try)
   claim result.size <= all.size and identical(result, all[all.size - result.size..])
   claim every flight in result { not flight.is_try }
 
   if game.strokes == 0 { return [] }
-  throws = game.notebook.filter(flight => not flight.is_try)
+  throws = match game.taken_back {
+    some(at) => without_tries(game.notebook[..at]) + without_tries(game.notebook[at + 1..])
+    none => without_tries(game.notebook)
+  }
+
   earlier = throws[..throws.size - 1]
   last_basket = earlier.find_last_where(flight => flight.end().touch == :basket) else -1
   throws[last_basket + 1..]
 }
+
+fn without_tries(flights: [Flight]) -> List<Flight> { flights.filter(flight => not flight.is_try) }
 
 // The path from above, with the player at the origin and the line of aim along y.
 pub fn sketch(flight: Flight) -> List<Vector> {

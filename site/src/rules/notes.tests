@@ -122,3 +122,31 @@ test "tries are left out of a hole's throws, and of the word on its last one" {
   game.throw(1, Release { power: 20 })
   expect flights_on_hole(game).map(flight => flight.release.power) == [20]
 }
+
+test "a throw that was taken back leaves its hole's throws, though its twin stays" {
+  var game = Game(1)
+  for _ in 0..each(1, 2) { game.throw(0, Release { aim: 20, power: 70 }) }
+  before = copy game.notebook[..game.notebook.size - 1]
+  game.take_mulligan()
+  expect flights_on_hole(game) == before and commentary(game) == "Mulligan. Throw again."
+
+  game.throw(0, game.notebook[0].release)
+  expect game.notebook[before.size] == game.notebook[before.size + 1]
+  expect flights_on_hole(game) == game.notebook[..=before.size]
+  expect commentary(game).contains("It went")
+}
+
+test "a mulligan leaves the right throws at the lost box, and on the next hole" {
+  var game = Game(1)
+  game.throw(0, Release { aim: 20, power: 70 })
+  game.throw(0, Release { aim: 40, power: 20 })
+  game.take_mulligan()
+  game.throw(0, Release { power: 6 })
+  game.try_out(1, Release { power: 80 })
+  expect flights_on_hole(game).map(flight => flight.release.power) == [70, 6]
+
+  game.trade(0, game.offers[0])
+  expect flights_on_hole(game).is_empty() and commentary(game) == ""
+  for power in [10, 30] { game.throw(1, Release { power }) }
+  expect flights_on_hole(game).map(flight => flight.release.power) == [10, 30]
+}

@@ -2,7 +2,7 @@
 import ./flight { Flight }
 import ./game { Game }
 import ./geometry { rounded }
-import ./notes { last_throw, meters_flown, meters_right_of_aim, obstacle, rolls, was_stopped }
+import ./notes { last_throw, meters_flown, meters_right_of_aim, obstacle, rolls, throw_to_retake, was_stopped }
 import ./physics { Release }
 
 table golf_term(over_par: Int) -> Str {
@@ -38,6 +38,7 @@ pub fn meters_to_go(game: Game) -> Int { rounded(game.hole.to_basket(game.lie).l
 // What became of the last throw on this hole.
 pub fn commentary(game: Game) -> Text {
   flight = last_throw(game.notebook) else return "Drag back from anywhere, and let go to throw."
+  if throw_to_retake(game) is not none { return "Mulligan. Throw again." }
   if game.strokes == 0 { return "" }
   if flight.end().touch == :basket { return "In the basket!" }
   if flight.end().touch == :water {
