@@ -10,6 +10,7 @@ import ./session
 import ./sound
 import ./views/controls { Controls }
 import ./views/map { HoleMap }
+import ./views/mulligan { Mulligan }
 import ./views/notebook { Bag, OpenPage }
 import ./views/signs { Caption, HoleSign, MeadowSign }
 import ./views/stage { Stage }
@@ -46,7 +47,7 @@ view Page() {
         <HoleMap/>
       }
       if session.is_on_meadow or not session.game.is_trade_due() { <Caption/> }
-      if session.game.is_trade_due() { <HoleResult key={session.lost_box}/> }
+      if session.game.is_trade_due() { <HoleResult key={session.lost_box}/> } else { <Mulligan/> }
     </section>
     <Controls/>
     // A click gives the focus back to the game, so that Space goes on throwing.

@@ -7,7 +7,7 @@ import ./rules/game { Game, carries_over }
 import ./rules/hole { round_number, tee }
 import ./rules/journal { Journal, Move }
 import ./rules/meadow { meadow }
-import ./rules/notes { flights_of, last_throw, most_alike, tracing }
+import ./rules/notes { flights_of, last_throw, most_alike, throw_to_retake, tracing }
 import ./rules/physics { Release, launch_heading }
 import ./rules/scores { scorecard }
 import ./rules/sitting { Sitting, goes_on }
@@ -42,6 +42,7 @@ pub live lost_box = (@game.seed, @game.hole_index, @game.bag)
 pub live is_flying = @playback is not none
 pub live can_throw = not @is_flying and (@whereabouts == :about_to_try or not @game.is_trade_due())
 pub live can_pick_up = @can_throw and not @is_on_meadow
+pub live can_take_mulligan = not @is_flying and @game.can_take_mulligan()
 
 // The flight that ended a hole or a try stays in the picture until the player moves on.
 pub live landed = match @whereabouts {
@@ -143,7 +144,9 @@ fn last_thrown(current: Game) -> DiscId {
     else current.bag[0]
 }
 
-fn guess_for(current: Game) -> Release { first_guess(current.hole.to_basket(current.lie).length()) }
+fn guess_for(current: Game) -> Release {
+  throw_to_retake(current)?.release else first_guess(current.hole.to_basket(current.lie).length())
+}
 
 pub fn pick_up(disc: DiscId) {
   if @can_pick_up and @game.bag.has(disc) { @in_hand = disc }
@@ -184,6 +187,12 @@ pub fn finish_flight() {
   @sitting.show_outcome()
   @playback = none
   if not @is_on_meadow { @release = guess_for(@game) }
+}
+
+pub fn take_mulligan() {
+  if not @can_take_mulligan or not make(:mulligan) { return }
+  @sitting.show_outcome()
+  get_ready()
 }
 
 pub fn go_to_meadow(disc: DiscId) {

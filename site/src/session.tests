@@ -300,3 +300,25 @@ test "a tab that missed another's tries doesn't get them back" {
   expect saved_journal(tab) == newer and tries_left(tab) == "0 tries left"
   expect tab.has_text(css(".toast"), "that move wasn't made")
 }
+
+test "two tabs can't both have the mulligan" {
+  first = open_game(full_round[..1])
+  second = open_tab("/")
+  expect not first.is_disabled("Mulligan")
+  second.click("Mulligan")
+  expect first.is_disabled("Mulligan") and first.screen() == second.screen()
+  helpers.throw(first)
+  expect sign(second)[1] == "1" and second.is_disabled("Mulligan")
+}
+
+test "a tab that missed another's moves gets no second mulligan, and takes back no unseen throw" {
+  drive = full_round[0]
+  missed: List<Move> = if each(true, false) { [:mulligan, drive] } else { [drive] }
+  tab = open_game([drive])
+  newer = Journal { seed: 1, moves: [drive] + missed }
+  save_unheard(tab, newer)
+  tab.click("Mulligan")
+  expect saved_journal(tab) == newer and tab.has_text(css(".toast"), "that move wasn't made")
+  expect_shown(tab, game_after(newer.moves))
+  expect tab.is_disabled("Mulligan") == missed.has(:mulligan)
+}

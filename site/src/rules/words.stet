@@ -2,7 +2,9 @@
 import ./flight { Flight }
 import ./game { Game }
 import ./geometry { rounded }
-import ./notes { last_throw, meters_flown, meters_right_of_aim, obstacle, rolls, throw_to_retake, was_stopped }
+import ./notes {
+  last_throw, meters_flown, meters_right_of_aim, obstacle, rolls, throw_to_retake, was_stopped,
+}
 import ./physics { Release }
 
 table golf_term(over_par: Int) -> Str {
@@ -53,6 +55,12 @@ pub fn commentary(game: Game) -> Text {
   }
 
   "{opening} It went {meters_flown(flight)} m."
+}
+
+pub fn mulligan_status(game: Game) -> Str {
+  if game.is_mulligan_spent() { return "Spent this round" }
+  has_splashed = game.strokes > 0 and game.notebook.last()?.end().touch == :water
+  if has_splashed { "1 left, not for water" } else { "1 left this round" }
 }
 
 pub fn settings_of(release: Release) -> Text {

@@ -1,0 +1,177 @@
+// Taking a throw back, on the page.
+import test_tabs { BrowserTab, css, open_blank_tab, open_tab }
+import ./helpers { birdie, full_round, open_game, settings, sign, throw, trade_of, tries_left }
+import ./rules/journal { Move }
+import ./rules/physics { Release }
+
+with test_tabs
+
+const unspent = "1 left this round"
+const spent = "Spent this round"
+const drive = Move.throw(0, Release { power: 70 })
+
+fn caption(tab: BrowserTab) -> List<Text> { tab.texts(css(".caption p")) }
+fn status(tab: BrowserTab) -> Text { tab.texts(css(".mulligan small")).join(" and ") }
+fn notes(tab: BrowserTab) -> List<Text> { tab.texts(css(".page h2, .page li")) }
+
+fn throw_at(tab: BrowserTab, aim: Int, power: Int) {
+  tab.type("Aim", "{aim}")
+  tab.type("Power", "{power}")
+  throw(tab)
+}
+
+fn expect_drive_taken_back(tab: BrowserTab) {
+  expect sign(tab) == ["3", "1", "17 m"] and status(tab) == unspent
+  expect tab.count(css(".track")) == 1
+  tab.click("Mulligan")
+  expect sign(tab) == ["3", "0", "56 m"] and settings(tab) == ["at the basket", "70%", "flat"]
+  expect caption(tab) == ["Mulligan. Throw again."] and status(tab) == spent
+  expect tab.count(css(".track")) == 0
+  expect notes(tab) == ["Lemon Rocket", "70%, flat 55 m, ended 16 m left"]
+  traced = tab.attribute(css(".tracing"), "points") else ""
+  expect traced.starts_with("0.00,") and traced.ends_with(" -18.91,-51.59")
+}
+
+test "a drive that's taken back stays in the notebook, and the hole scores without it" {
+  tab = open_game([])
+  throw_at(tab, 0, 70)
+  expect_drive_taken_back(tab)
+
+  throw_at(tab, 20, 70)
+  throw_at(tab, 0, 6)
+  expect tab.is_visible("2 strokes on a par 3.")
+  expect tab.count(css(".track")) == 2 and tab.count(css(".page li")) == 3
+  tab.click("Open the lost box")
+  expect tries_left(tab) == "3 tries left"
+  expect tab.count(css(".given .pocket:first-child .sketch")) == 3
+}
+
+test "only the latest throw is taken back, and its settings come back with it" {
+  tab = open_game([])
+  throw_at(tab, 20, 70)
+  expect sign(tab) == ["3", "1", "3 m"]
+  drawn = tab.attribute(css(".track"), "points")
+  throw_at(tab, 40, 20)
+  expect sign(tab) == ["3", "2", "6 m"]
+
+  tab.click("Mulligan")
+  expect sign(tab) == ["3", "1", "3 m"] and settings(tab) == ["40° right", "20%", "flat"]
+  expect tab.count(css(".track")) == 1 and tab.attribute(css(".track"), "points") == drawn
+  expect tab.is_disabled("Mulligan")
+  throw_at(tab, 0, 6)
+  expect tab.is_visible("2 strokes on a par 3.")
+}
+
+test "the thrown disc comes back to hand, and neither a reload nor a new tab gives another" {
+  set_time_limit(120s)
+  tab = open_game(birdie + [trade_of("Lemon Rocket", "Toffee Crown")])
+  tab.click("Toffee Crown")
+  throw_at(tab, 0, 80)
+  expect caption(tab) == ["Caught in the branches. It went 33 m."]
+  tab.click("Cherry Fish")
+  tab.click("Mulligan")
+  for _ in 0..2 {
+    expect notes(tab) == ["Toffee Crown", "80%, flat 33 m, hit a tree"]
+    expect sign(tab) == ["3", "0", "69 m"] and settings(tab) == ["at the basket", "80%", "flat"]
+    expect caption(tab) == ["Mulligan. Throw again."]
+    tab.click("Scores")
+    expect tab.texts(css(".scorecard dd")) == ["2", "−1"]
+    tab.reload()
+  }
+
+  throw(tab)
+  for open in [tab, open_tab("/")] {
+    expect sign(open)[1] == "1" and open.is_disabled("Mulligan") and status(open) == spent
+  }
+}
+
+test "there's none on a tee, in mid-flight, at the basket or on the meadow, and none is spent" {
+  set_time_limit(120s)
+  tab = open_game([])
+  expect tab.is_disabled("Mulligan") and status(tab) == unspent
+  for (aim, power) in [("20", "70"), ("0", "6")] {
+    tab.type("Aim", aim)
+    tab.type("Power", power)
+    tab.click("Throw")
+    expect tab.is_disabled("Mulligan") and status(tab) == unspent
+    tab.click("Skip ahead")
+  }
+
+  expect not tab.is_visible("Mulligan")
+  for button in ["Open the lost box", "Try Toffee Crown"] { tab.click(button) }
+  throw(tab)
+  expect not tab.is_visible("Mulligan")
+  for button in ["Back to the lost box", "Choose Lemon Rocket", "Choose Toffee Crown"] {
+    tab.click(button)
+  }
+
+  tab.click("Trade Lemon Rocket for Toffee Crown")
+  expect tab.is_disabled("Mulligan") and status(tab) == unspent
+  throw(tab)
+  expect not tab.is_disabled("Mulligan")
+}
+
+test "a splash can't be taken back, and the player is told why" {
+  tab = open_game([])
+  throw_at(tab, 34, 50)
+  on_shore = sign(tab)
+  expect on_shore[1] == "2" and tab.is_disabled("Mulligan")
+  expect status(tab) == "1 left, not for water"
+  throw_at(tab, -90, 30)
+  tab.click("Mulligan")
+  expect sign(tab) == on_shore and caption(tab) == ["Mulligan. Throw again."]
+}
+
+test "a mulligan taken on the first hole is still spent on the ninth" {
+  tab = open_game([drive, :mulligan] + full_round[..28])
+  expect tab.has_text(css(".sign h2"), "9") and sign(tab)[1] == "1"
+  expect tab.is_disabled("Mulligan") and status(tab) == spent
+}
+
+test "the second round has just one mulligan, whether or not the first's was taken" {
+  set_time_limit(120s)
+  opening: List<Move> = if each(true, false) { [drive, :mulligan] } else { [] }
+  tab = open_game(opening + full_round)
+  expect tab.is_visible("Round 2") and status(tab) == unspent
+  throw_at(tab, 0, 20)
+  tab.click("Mulligan")
+  expect sign(tab)[1] == "0"
+  throw(tab)
+  expect sign(tab)[1] == "1" and tab.is_disabled("Mulligan") and status(tab) == spent
+}
+
+test "a save from before there were mulligans has one, for the throw that it ends with" {
+  tab = open_blank_tab()
+  tab.visit("/")
+  text = `{"seed":1,"moves":[{"throw":[0,{"aim":0,"power":70,"tilt":0}]}]}`
+  tab.store(:unsent, "journal", text, is_heard: false)
+  tab.reload()
+  expect_drive_taken_back(tab)
+  expect tab.stored(:unsent, "journal")
+    == `{"seed":1,"moves":[{"throw":[0,{"aim":0,"power":70,"tilt":0}]},"mulligan"]}`
+}
+
+test "the button is on the screen, big enough for a thumb, and covers nothing" {
+  set_time_limit(120s)
+  (width, height) = each((390, 800), (320, 568), (800, 390), (1280, 800))
+
+  // A splash has the longest caption.
+  tab = open_game([
+    if each(true, false) { drive } else { :throw(0, Release { aim: 34, power: 50 }) },
+  ])
+  tab.resize(width, height)
+  (button, panel) = (tab.bounding_box("Mulligan"), tab.bounding_box(css(".mulligan")))
+  expect button.width >= 44.0 and button.height >= 44.0
+  expect 0.0 <= panel.x <= F64(width) - panel.width and 0.0 <= panel.y <= F64(height) - panel.height
+  for other in ["Throw", css(".map"), css(".sign"), css(".caption p")] {
+    expect not panel.overlaps(tab.bounding_box(other))
+  }
+}
+
+test "after a mulligan, by the mouse or by Space, the keys adjust the throw and make it" {
+  tab = open_game([:throw(1, Release { aim: -10, power: 35, tilt: 20 })])
+  if each(true, false) { tab.click("Mulligan") } else { tab.press_in("Mulligan", "space") }
+  expect sign(tab)[1] == "0" and settings(tab) == ["10° left", "35%", "20° right"]
+  for key in ["up", "space", "escape"] { tab.press(key) }
+  expect tab.texts(css(".page li b")) == ["36%, 20° right", "35%, 20° right"]
+}
