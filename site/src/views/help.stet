@@ -30,6 +30,9 @@ pub view Help(on.start_over) {
       <p>
         "Water costs a penalty stroke, and you play on from the last dry point that the disc crossed."
       </p>
+      <p>
+        "Once a round, press Mulligan to take back the throw that has just landed. Its stroke comes off and you throw again from the same spot, but the flight stays in your notebook. It's not for a try, or a throw into the basket or the water, and an unused one lapses with the round."
+      </p>
     </div>
     <div>
       <h3>"Getting to know a disc"</h3>

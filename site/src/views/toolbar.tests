@@ -51,3 +51,9 @@ test "the notebook keeps the try of a disc that was never taken" {
   expect tab.texts(css("dialog li b")) == ["Lemon Rocket", "Toffee Crown"]
   expect tab.count(css("dialog li:last-child .sketch")) == 1
 }
+
+test "Help explains the mulligan" {
+  tab = open_game([])
+  tab.click("Help")
+  expect tab.has_text(css(".help"), "Once a round, press Mulligan")
+}
