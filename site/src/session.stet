@@ -190,6 +190,9 @@ pub fn finish_flight() {
 }
 
 pub fn take_mulligan() {
+  // A throw that's still in the air can't be taken back, and nor can the one before it.
+  claim if old @playback is not none { identical(@sitting, old @sitting) }
+
   if not @can_take_mulligan or not make(:mulligan) { return }
   @sitting.show_outcome()
   get_ready()

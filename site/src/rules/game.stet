@@ -48,6 +48,19 @@ pub type Game {
   claim if not @offers.is_empty() {
     ends_in_tries(@notebook, (if @strokes < @hole.par { 3 } else { 2 }) - @tries_left)
   }
+  // A mulligan only ever takes back a throw that missed the basket, and never a try.
+  claim if @taken_back is some(at) {
+    at < @notebook.size and not @notebook[at].is_try and @notebook[at].end().touch != :basket
+  }
+  // While it's unspent, a hole that's under way has its latest throw last in the notebook.
+  claim if @offers.is_empty() and @strokes > 0 and @taken_back is none {
+    @notebook.last() is some(latest)
+      and not latest.is_try
+      and latest.end().touch != :basket
+      and not is_wet(@hole.pools, latest.start())
+      and if latest.end().touch == :water { is_wet(@hole.pools, latest.end().spot) }
+  }
+  claim @strokes >= 0
   // A mulligan stays spent, on the same throw, for the rest of its round.
   claim every method {
     @hole_index >= old @hole_index
@@ -100,10 +113,14 @@ pub spec fn carries_over(earlier: Game, later: Game) -> Bool {
     and identical(later.notebook[..earlier.notebook.size], earlier.notebook)
 }
 
+pub spec fn is_undone(before: Game, thrown: Game, after: Game) -> Bool {
+  identical(after, Game { ..before, notebook: thrown.notebook, taken_back: before.notebook.size })
+}
+
 pub spec fn has_same_box(a: Game, b: Game) -> Bool { identical(a.discs, b.discs) }
 
 pub fn Game.new(seed: Int) -> Game {
-  claim result.seed == seed and result.notebook.is_empty()
+  claim result.seed == seed and result.notebook.is_empty() and not result.is_mulligan_spent()
 
   var rng = random.new(seed)
   Game { seed, discs: fill_box(edit rng), hole: Hole(seed, 0) }
@@ -128,6 +145,7 @@ pub fn Game.throw(edit self, disc: DiscId, release: Release) {
   claim succeeds == (not old @is_trade_due() and old @bag.has(disc))
   claim if fails { identical(self, old self) }
   claim @bag == old @bag and @hole_index == old @hole_index and identical(@hole, old @hole)
+  claim @taken_back == old @taken_back
   claim if succeeds {
     notes_a_throw(old self, self)
       and @last_flight().disc == disc
@@ -190,6 +208,9 @@ pub fn Game.take_mulligan(edit self) {
       and @strokes == old @strokes - 1
       and @taken_back == @notebook.size - 1
   }
+
+  // Nobody gets out of a splash by it.
+  claim if succeeds { @last_flight().end().touch != :water }
 
   // The bag, the notebook and the finished holes' scores stay as they were.
   claim identical(self, Game { ..old self, lie: @lie, strokes: @strokes, taken_back: @taken_back })

@@ -2,7 +2,8 @@
 // hold a fourth disc, a changed quality or a path that no throw takes.
 import json { Json }
 import ./disc { DiscId }
-import ./game { Game, carries_over }
+import ./game { Game, carries_over, is_undone }
+import ./hole { round_number }
 import ./physics { Release }
 
 pub type Move =
@@ -97,4 +98,43 @@ pub proof fn later_moves_carry_over(seed: Int, moves: [Move], count: Int) {
   }
 
   if count < moves.size { later_moves_carry_over(seed, moves[..moves.size - 1], count) }
+}
+
+// An unspent mulligan can take back any throw that stays out of the basket and the water. The game
+// is then just as it was before that throw, but for the notebook and the spent mulligan.
+pub proof fn a_mulligan_undoes_one_throw(before: Game, disc: DiscId, release: Release) {
+  claim if after_move(before, :throw(disc, release)) is some(thrown) {
+    match after_move(thrown, :mulligan) {
+      some(after) => is_undone(before, thrown, after) and thrown.strokes == before.strokes + 1
+      none =>
+        before.is_mulligan_spent() or thrown.is_trade_due() or thrown.strokes == before.strokes + 2
+    }
+  }
+}
+
+// However a journal came about, no two of its mulligans were taken in the same round.
+pub proof fn one_mulligan_a_round(seed: Int, moves: [Move], first: Int, second: Int) {
+  require 0 <= first < second < moves.size
+    and moves[first] == :mulligan
+    and moves[second] == :mulligan
+  claim if game_of(seed, moves) is not none {
+    game_of(seed, moves[..first]) is some(earlier)
+      and game_of(seed, moves[..second]) is some(later)
+      and round_number(earlier.hole_index) < round_number(later.hole_index)
+  }
+
+  later_moves_carry_over(seed, moves, second + 1)
+  mulligan_stays_spent(seed, moves[..second], first)
+}
+
+proof fn mulligan_stays_spent(seed: Int, moves: [Move], at: Int) {
+  require 0 <= at < moves.size and moves[at] == :mulligan
+  claim if game_of(seed, moves) is some(later) {
+    game_of(seed, moves[..at]) is some(earlier)
+      and earlier.hole_index <= later.hole_index
+      and (later.is_mulligan_spent()
+        or round_number(earlier.hole_index) < round_number(later.hole_index))
+  }
+
+  if at < moves.size - 1 { mulligan_stays_spent(seed, moves[..moves.size - 1], at) }
 }
