@@ -123,7 +123,6 @@ pub proof fn one_mulligan_a_round(seed: Int, moves: [Move], first: Int, second: 
       and round_number(earlier.hole_index) < round_number(later.hole_index)
   }
 
-  later_moves_carry_over(seed, moves, second + 1)
   mulligan_stays_spent(seed, moves[..second], first)
 }
 
