@@ -26,6 +26,8 @@ The claims are in site/src/rules, with a few in session.stet and app.stet. They 
 - **The bag always holds exactly three different discs.** A trade swaps just the two that it names, and that the page names the chosen ones is only tested. After a basket, no throw on a hole is accepted until the trade is made.
 - **A disc's hidden qualities never change** during a game. Starting over deals a new box, and the page asks first.
 - **The notebook holds only flights that really happened.** It starts empty, and only changes by gaining the flight of a disc in the bag, thrown from where the player stood, at the cost of a stroke, or that of a disc at the lost box, thrown on the meadow, at the cost of a try. Every throw and try is noted. The flights that are picked for tracing, and for the next hole's map, are noted ones that touched nothing but the ground. Which flights each view is given, and how it draws them, is only tested.
+- **A mulligan takes back just one throw.** The game is then as it was before that throw, except that the notebook keeps the flight and the mulligan is spent. So the bag and the finished holes' scores don't change. An unspent one can take back the hole's latest throw once it has landed, unless that went in the basket or the water, and never a try. A refused one spends nothing.
+- **No game has two mulligans in one round,** even a game that's loaded from a save. A game begins with one, and each round's first tee brings a fresh one. Across reloads and tabs, that rests on the saving described below.
 - **A try changes nothing but the notebook and the tries left,** so the trade is still forced. It's accepted just when a try is left and the disc is in the bag or on offer. The flights that are picked for a hole's map, and for the word on its last throw, are never tries. That the page makes a try of a throw on the meadow is only tested.
 - **Nobody gets more tries than the basket earned.** At the lost box, the tries noted since the basket and those left add up to two, or to three under par. At any other time, none are left.
 - **The trade leads to the very hole that was worked out for the lost box.** That its map draws that hole is only tested.
@@ -38,10 +40,11 @@ That last proof stops at the browser's storage. It's only tested that each move 
 
 - **The game:** the physics, the holes, the notebook's figures and cards, the scorecard's sums, the map and the controls.
 - **Tracings** lie where the same throw would go with nothing in its way, and a try flies as that throw would. No try reaches the meadow's trees, which are only scenery.
+- **After a mulligan,** the disc and its settings are back in hand, the caption says so, and the hole's map has every throw but that one. Its button is only enabled when it can be taken, and says whether it's spent.
 - **The next hole's map** lays each flight from the tee and swings it, which saves nothing.
-- **On a phone,** each card and that map can be brought into full view, and the charts' figures are at least 12 pixels high. The notice of a failed save doesn't cover Throw.
+- **On a phone,** each card and that map can be brought into full view, and the charts' figures are at least 12 pixels high. The notice of a failed save doesn't cover Throw. The Mulligan button is on the screen, and covers neither Throw, the map, the sign nor the caption.
 - **The canvas** is read back for the shore on every hole that has water, the disc and its trail through one flight, one tracing, and one try with the meadow's 50 m ring. Those tests use the page's own camera, whose perspective is tested separately. The trees, the basket, the player and the meadow's signs have only been checked by eye.
-- **Old saves** are played again through today's rules, so a change to the box, the holes or the physics changes them. site/src/saves.tests pins a save of two rounds, and samples of all three that reach into later rounds. One from before there were tries gets them if it's waiting at a trade.
+- **Old saves** are played again through today's rules, so a change to the box, the holes or the physics changes them. site/src/saves.tests pins a save of two rounds, and samples of all three that reach into later rounds. One from before there were tries gets them if it's waiting at a trade, and one from before mulligans has this round's unspent.
 
 The sounds run in the tests, but nobody has listened to them.
 
