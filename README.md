@@ -21,20 +21,27 @@ It's written in Stet, whose pages are experimental. It has only been tried in Ch
 
 ## The rules, and what's proved
 
-The claims are in site/src/rules, with a few in session.stet and app.stet. They cover calls that return, so they don't rule out a panic. Those about the page rest on Stet's experimental model of one.
+These rules are proved, within the limits that follow them. The claims are in site/src/rules, with a few in session.stet and app.stet.
 
-- **The bag always holds exactly three different discs.** A trade swaps just the two that it names, and that the page names the chosen ones is only tested. After a basket, no throw on a hole is accepted until the trade is made.
-- **A disc's hidden qualities never change** during a game. Starting over deals a new box, and the page asks first.
-- **The notebook holds only flights that really happened.** It starts empty, and only changes by gaining the flight of a disc in the bag, thrown from where the player stood, at the cost of a stroke, or that of a disc at the lost box, thrown on the meadow, at the cost of a try. Every throw and try is noted. The flights that are picked for tracing, and for the next hole's map, are noted ones that touched nothing but the ground. Which flights each view is given, and how it draws them, is only tested.
-- **A mulligan takes back just one throw.** The game is then as it was before that throw, except that the notebook keeps the flight and the mulligan is spent. So the bag and the finished holes' scores don't change. An unspent one can take back the hole's latest throw once it has landed, unless that went in the basket or the water, and never a try. A refused one spends nothing.
-- **No game has two mulligans in one round,** even a game that's loaded from a save. A game begins with one, and each round's first tee brings a fresh one. Across reloads and tabs, that rests on the saving described below.
-- **A try changes nothing but the notebook and the tries left,** so the trade is still forced. It's accepted just when a try is left and the disc is in the bag or on offer. The flights that are picked for a hole's map, and for the word on its last throw, are never tries. That the page makes a try of a throw on the meadow is only tested.
-- **Nobody gets more tries than the basket earned.** At the lost box, the tries noted since the basket and those left add up to two, or to three under par. At any other time, none are left.
-- **The trade leads to the very hole that was worked out for the lost box.** That its map draws that hole is only tested.
-- **After a throw into water, play resumes from the last dry point crossed, with one penalty stroke.** Water is the inside of the hole's pools, and the ground crossed follows the flight to within a centimeter, with no gaps. Any other throw costs one stroke and is played from where it stopped, and nobody is ever left standing in water. A disc only sinks in water, and never comes back out. A throw that misses the basket and ends within 20 seconds costs a penalty just when it sinks. That every throw ends by then, and that no basket stands in water, are only tested.
-- **The box and the notebook carry over** when a flight lands, and after a trade. A save is a seed and a list of moves, and loading a tab's own save gives the very same game. Taking up another tab's save keeps the box if it has the same seed, and every flight too if it only adds moves.
+- **The bag always holds exactly three different discs.** A trade swaps just the two that it names. After a basket, no throw on a hole is accepted until the trade is made.
+- **A disc's hidden qualities never change** during a game, and the page never starts over without asking.
+- **The notebook holds only flights that really happened.** It starts empty, and gains one flight for each throw or try. A throw is of a disc in the bag, from where the player stood. No move changes or removes a noted flight.
+- **Only noted flights that touched nothing but the ground are traced,** or laid on the next hole's map.
+- **After a throw into water, play resumes from the last dry point crossed, with one penalty stroke.** That point is on the flight's path, to within a centimeter. Any other throw costs one stroke, and is played from where it stopped. Nobody is ever left standing in water.
+- **A throw costs a penalty just when the disc sinks.** A disc only sinks in water, and never comes back out. The rule on penalties is proved for throws that miss the basket and end within 20 seconds. That every throw ends by then, and that no basket stands in water, are only tested.
+- **A mulligan takes back just one throw.** The game is then as it was before that throw, except that the notebook keeps the flight and the mulligan is spent. An unspent one can take back the hole's latest throw, unless that went in the basket or the water. It's never for a try, or while the tab shows a disc in the air. A refused one spends nothing.
+- **No game has two mulligans in one round,** even a game that's loaded from a save. Each round starts with a fresh one.
+- **Each basket earns two tries, or three under par,** and they lapse at the trade. While one is left, any disc in the bag or on offer can be tried.
+- **A try changes nothing but the notebook and the tries left,** so the trade is still forced. The map and the caption of the hole being played leave tries out.
+- **The trade leads to the hole that the lost box gives as the next one.**
+- **Playing a save's moves again gives the very same game.** A save is a seed and a list of moves. When another tab adds moves to it, this tab keeps its box and all its flights.
 
-That last proof stops at the browser's storage. It's only tested that each move is saved, that a tab adds to the newest save, and that the player is told when a save can't be loaded whole. Surviving a crash was only tried by hand. Moves can still be lost if storage is full or cleared, and if two tabs throw within a few milliseconds, only one throw counts. And no claim would stop new code in session.stet from keeping an old copy of the game and going back to it.
+The proofs have these limits:
+
+- **The controls and the pictures are only tested.** That includes whether a button makes the right move with the chosen discs, and whether each map, tracing and caption shows the right flights and hole.
+- **Saving is only tested:** that each move is saved, that a tab adds to the newest save, and that the player is told when a save can't be loaded whole. Surviving a crash was only tried by hand. Moves can be lost if storage is full or cleared, and if two tabs move within a few milliseconds, only one move counts. A lost move is undone, so its flight leaves the notebook, and a lost mulligan or try can be taken again.
+- **Changing games is only tested:** that starting over deals a new box, and that the page never goes back to an earlier state of a game. REVIEWS.md has a case in which starting over fails.
+- **The proofs don't rule out a panic,** and those about the page rest on Stet's experimental model of one.
 
 ## What's only tested
 
