@@ -15,10 +15,6 @@ It's written in Stet, whose pages are experimental. It has only been tried in Ch
     stet prove --thorough
     stet test --thorough --scripts    # the page's tests need Chromium
 
-## An open question for the owner
-
-**Should a mulligan take back a throw into water?** Today it can't. SPEC.md says that play then resumes from the last dry point crossed, with one penalty stroke, and the mulligan's ticket doesn't mention water, so that rule stands. The mulligan stays unspent, and can take back the next throw, which leaves the penalty. To allow it, SPEC.md's rule would need an exception.
-
 ## The rules, and what's proved
 
 These rules are proved, within the limits that follow them. The claims are in site/src/rules, with a few in session.stet and app.stet.
