@@ -116,11 +116,13 @@ class Browser:
         for kind in ["keyDown", "keyUp"]:
             self.call("Input.dispatchKeyEvent", type=kind, key=key, code=code)
 
-    def click(self, label):
+    def push(self, label):
+        # It has to be a real key, since Stet treats a save that follows one as the person's own.
         control = f"""[...document.querySelectorAll('button:enabled, input')]
             .find(it => (it.ariaLabel ?? it.textContent) == '{label}')"""
         self.wait_for(control)
-        self.run(f"{control}.click()")
+        self.run(f"{control}.focus()")
+        self.press(" ", "Space")
 
     def play(self, button, **settings):
         """Makes one move, as soon as the page will take it."""
@@ -134,7 +136,7 @@ class Browser:
         deadline = time.monotonic() + 20
         while len(self.saved()["moves"]) == count:
             assert time.monotonic() < deadline, f"{button} never made a move"
-            self.click(button)
+            self.push(button)
             time.sleep(0.1)
         if button == "Throw":
             self.press("Escape", "Escape")
@@ -191,6 +193,51 @@ def a_quick_throw_keeps_a_first_visits_box(profile):
         expect(lambda: browser.texts(".page li b"), ["10%, flat"])
 
 
+BIRDIE = [throw(70, 20), throw(6)]
+
+# The moves that a crash leaves, the buttons that make one more, and those for a quick move after it.
+# Each kind of move is lost once, and made too soon once.
+TRY = ["Open the lost box", "Try Sky Turtle", "Throw"]
+TRADE = ["Open the lost box", "Choose Lemon Rocket", "Choose Blush Bolt",
+         "Trade Lemon Rocket for Blush Bolt"]
+CRASHES = [
+    (BIRDIE[:1], ["Throw"], ["Mulligan"]),
+    (BIRDIE[:1], ["Mulligan"], ["Throw"]),
+    (BIRDIE, TRY, TRADE),
+    (BIRDIE, TRADE, TRY),
+]
+
+
+def no_move_takes_a_saved_one_however_long_the_disk_takes(profile):
+    with Browser(profile) as browser:
+        for left, lost, quick in CRASHES:
+            browser.store(left)
+            browser.open_game()
+            on_disk = browser.run("JSON.stringify({ ...localStorage })")
+            for button in lost[:-1]:
+                browser.push(button)
+            browser.play(lost[-1])
+            time.sleep(2)
+            saved = browser.saved()
+
+            # This does what a kill may do, and does it every time.
+            browser.visit("/licenses.txt")
+            browser.run(f"localStorage.clear(); Object.assign(localStorage, {on_disk})")
+            browser.open_game(is_disk_awake=False)
+            expect(browser.saved, {"seed": 1, "moves": left})
+
+            # Waiting for a set time would only do on a fast machine.
+            time.sleep(1.5)
+            for button in quick:
+                browser.push(button)
+            browser.wake_disk()
+            expect(browser.saved, saved)
+
+            shown = browser.texts(".sign, .mulligan, .bag, .page")
+            browser.open_game()
+            expect(lambda: browser.texts(".sign, .mulligan, .bag, .page"), shown)
+
+
 class Site(http.server.SimpleHTTPRequestHandler):
     def log_message(self, *_):
         pass
@@ -210,6 +257,7 @@ has_failed = False
 for test in [
     a_quick_throw_keeps_the_mulligan_and_the_throws_after_it,
     a_quick_throw_keeps_a_first_visits_box,
+    no_move_takes_a_saved_one_however_long_the_disk_takes,
 ]:
     with tempfile.TemporaryDirectory(ignore_cleanup_errors=True) as folder:
         try:
