@@ -7,13 +7,13 @@ Nine holes of disc golf, from dawn to sunset, played with unlabeled secondhand d
 - **To take a throw back,** press Mulligan once it has landed. You return to where you threw from, with that disc and its settings, and the stroke comes off. The flight leaves the hole's map, but stays in the notebook. There's one a round, and an unused one lapses. It's only for the latest throw on the hole being played, and not for a try, or a throw into the basket or the water.
 - **To try a disc before you trade,** press Try on its card in the lost box, and throw it once on the meadow. Each basket earns two tries, or three if the hole was finished under par, penalties included. They're for any of the six discs there, and lapse at the trade. A try goes in the notebook like any flight, but is no part of any hole.
 - **To scout the next hole,** pick two discs in the lost box. Their noted flights that touched nothing but the ground are laid on its map, from the tee. Drag on the map, or use the slider under it, to swing the aim up to 90° either way.
-- **The game is saved** in your browser, where it outlasts a crash. The bag and the notebook go on into the next round, and a disc that you traded away may turn up again.
+- **The game is saved** in your browser, where it outlasts a crash. As it opens, the page takes no move until the browser's disk has answered, which is usually a tenth of a second. An earlier move costs nothing, and the page says that it wasn't made. The bag and the notebook go on into the next round, and a disc that you traded away may turn up again.
 
 It's written in Stet, whose pages are experimental. It has only been tried in Chromium.
 
     stet run --watch                  # serves it, and needs Node 22.15 or later
     stet prove --thorough
-    stet test --thorough --scripts    # the page's tests need Chromium
+    stet test --thorough --scripts    # needs Chromium, and Python 3.10 for test/crash.py
 
 ## The rules, and what's proved
 
@@ -31,11 +31,13 @@ These rules are proved, within the limits that follow them. The claims are in si
 - **A try changes nothing but the notebook and the tries left,** so the trade is still forced. The map and the caption of the hole being played leave tries out.
 - **The trade leads to the hole that the lost box gives as the next one.**
 - **Playing a save's moves again gives the very same game.** A save is a seed and a list of moves. When another tab adds moves to it, this tab keeps its box and all its flights.
+- **No move is made while the game is still opening.** That nothing else is saved then is checked on every save.
 
 The proofs have these limits:
 
 - **The controls and the pictures are only tested.** That includes whether a button makes the right move with the chosen discs, and whether each map, tracing and caption shows the right flights and hole.
-- **Saving is only tested:** that each move is saved, that a tab adds to the newest save, and that the player is told when a save can't be loaded whole. Surviving a crash was only tried by hand. Moves can be lost if storage is full or cleared, and if two tabs move within a few milliseconds, only one move counts. A lost move is undone, so its flight leaves the notebook, and a lost mulligan or try can be taken again.
+- **Saving is only tested:** that each move is saved, that a tab adds to the newest save, and that the player is told when a save can't be loaded whole. Moves can be lost if storage is full or cleared, and if two tabs move within a few milliseconds, only one move counts. A lost move is undone, so its flight leaves the notebook, and a lost mulligan or try can be taken again.
+- **Surviving a crash is only tested,** in a real Chromium, with each kind of move made too soon. The wait has no time limit, so a slow disk makes it longer, and a browser that never answers shows no course and takes no move. One that refuses storage plays on. That the answer comes after the lost moves are back is how Stet behaves today, and not something that it promises. A move reaches the disk a few tenths of a second after it's made, and a crash before then can still take it.
 - **Changing games is only tested:** that starting over deals a new box, and that the page never goes back to an earlier state of a game. REVIEWS.md has a case in which starting over fails.
 - **The proofs don't rule out a panic,** and those about the page rest on Stet's experimental model of one.
 

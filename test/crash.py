@@ -1,5 +1,6 @@
 #!/usr/bin/env python3
 """Crashes the built page in a real Chromium, which a page test can't do, and plays on at once."""
+import concurrent.futures
 import contextlib
 import functools
 import http.server
@@ -100,7 +101,6 @@ class Browser:
 
     def wake_disk(self):
         self.run("wake_disk()")
-        time.sleep(1)
 
     def store(self, moves):
         self.visit("/licenses.txt")
@@ -157,6 +157,7 @@ def press_space_as_it_opens(browser):
     browser.open_game(is_disk_awake=False)
     browser.press(" ", "Space")
     browser.wake_disk()
+    time.sleep(1)
     browser.open_game()
 
 
@@ -183,6 +184,7 @@ def a_quick_throw_keeps_the_mulligan_and_the_throws_after_it(profile):
 def a_quick_throw_keeps_a_first_visits_box(profile):
     with Browser(profile) as browser:
         browser.open_game()
+        browser.wait_for(SAVE)
         browser.play("Throw", power=10)
         time.sleep(2)
         saved, bag = browser.saved(), browser.texts(".bag button")
@@ -193,6 +195,29 @@ def a_quick_throw_keeps_a_first_visits_box(profile):
         expect(lambda: browser.texts(".page li b"), ["10%, flat"])
 
 
+def a_first_visits_box_is_kept_even_before_any_throw(profile):
+    with Browser(profile) as browser:
+        browser.open_game()
+        browser.wait_for(SAVE)
+        time.sleep(2)
+        bag = browser.texts(".bag button")
+    with Browser(profile) as browser:
+        press_space_as_it_opens(browser)
+        expect(lambda: browser.texts(".bag button"), bag)
+
+
+def starting_over_waits_for_the_disk(profile):
+    with Browser(profile) as browser:
+        browser.store([throw(70)])
+        browser.open_game(is_disk_awake=False)
+        for button in ["Help", "Start over with a new box", "Start over"]:
+            browser.push(button)
+        expect(browser.saved, {"seed": 1, "moves": [throw(70)]})
+        browser.wake_disk()
+        expect(lambda: browser.saved()["moves"], [])
+
+
+GAME = ".sign, .mulligan, .bag, .page"
 BIRDIE = [throw(70, 20), throw(6)]
 
 # The moves that a crash leaves, the buttons that make one more, and those for a quick move after it.
@@ -218,7 +243,8 @@ def no_move_takes_a_saved_one_however_long_the_disk_takes(profile):
                 browser.push(button)
             browser.play(lost[-1])
             time.sleep(2)
-            saved = browser.saved()
+            browser.open_game()
+            saved, shown = browser.saved(), browser.texts(GAME)
 
             # This does what a kill may do, and does it every time.
             browser.visit("/licenses.txt")
@@ -232,10 +258,17 @@ def no_move_takes_a_saved_one_however_long_the_disk_takes(profile):
                 browser.push(button)
             browser.wake_disk()
             expect(browser.saved, saved)
+            expect(lambda: browser.texts(GAME), shown)
 
-            shown = browser.texts(".sign, .mulligan, .bag, .page")
-            browser.open_game()
-            expect(lambda: browser.texts(".sign, .mulligan, .bag, .page"), shown)
+
+def passes(test):
+    with tempfile.TemporaryDirectory(ignore_cleanup_errors=True) as profile:
+        try:
+            test(profile)
+        except AssertionError as failure:
+            print(f"{test.__name__}: {failure}")
+            return False
+    return True
 
 
 class Site(http.server.SimpleHTTPRequestHandler):
@@ -253,16 +286,11 @@ server = http.server.ThreadingHTTPServer(
 threading.Thread(target=server.serve_forever, daemon=True).start()
 ADDRESS = f"http://127.0.0.1:{server.server_port}"
 
-has_failed = False
-for test in [
-    a_quick_throw_keeps_the_mulligan_and_the_throws_after_it,
-    a_quick_throw_keeps_a_first_visits_box,
-    no_move_takes_a_saved_one_however_long_the_disk_takes,
-]:
-    with tempfile.TemporaryDirectory(ignore_cleanup_errors=True) as folder:
-        try:
-            test(folder)
-        except AssertionError as failure:
-            print(f"{test.__name__}: {failure}")
-            has_failed = True
-sys.exit(has_failed)
+with concurrent.futures.ThreadPoolExecutor(2) as pool:
+    sys.exit(not all(list(pool.map(passes, [
+        no_move_takes_a_saved_one_however_long_the_disk_takes,
+        a_quick_throw_keeps_the_mulligan_and_the_throws_after_it,
+        a_quick_throw_keeps_a_first_visits_box,
+        a_first_visits_box_is_kept_even_before_any_throw,
+        starting_over_waits_for_the_disk,
+    ]))))

@@ -27,6 +27,9 @@ claim never uses Sitting.new except [session.start_over, session.open_saved_game
 claim never uses Storage.set except [saving.save, sound.toggle]
 claim never uses saving.save except [session.save]
 
+// Every move goes through the code that first makes sure of having the whole game.
+claim never uses Sitting.make except [session.make]
+
 // It can't deal a box to peek at, or fly a disc in a move that isn't in the journal.
 claim never uses fill_box except [Sitting.new]
 claim never uses fly except [Sitting.new, Sitting.make]

@@ -29,6 +29,11 @@ var seen = read_save()
 // after a save of its own has failed.
 fn read_save() -> Journal? { json.try_decode<Journal>(try Storage.get(area, journal_key)) }
 
+// After a crash, the page opens on an older save, or on none, and the rest is put back from the
+// disk a moment later. Nothing says when that's over. But the disk answers a tab in order, so this
+// waits its turn, whatever the answer is. test/crash.py checks that it does.
+pub fn wait_for_disk() { _ = await Storage.get_file(journal_key) }
+
 pub fn load() -> Journal? {
   if @uses_old_slot { @old_slot.found } else { @slot.found }
 }
@@ -47,10 +52,13 @@ pub fn save(journal: Journal) {
 // A tab that finds no save deals a new box, unaware of any game that's open in another.
 pub type News = nothing | first_deal | game(Journal)
 
-// What other tabs have saved since this one last looked.
-pub fn look_for_news() -> News {
+// What other tabs have saved since this one last looked. One that's still opening has no game of
+// its own to prefer to a first deal.
+pub fn look_for_news(is_open: Bool) -> News {
+  claim if result is :first_deal { is_open }
+
   before = replace(edit @seen, read_save())
   journal = @seen else return :nothing
   if journal == before { return :nothing }
-  if before is none and journal.moves.is_empty() { :first_deal } else { :game(journal) }
+  if is_open and before is none and journal.moves.is_empty() { :first_deal } else { :game(journal) }
 }

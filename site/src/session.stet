@@ -17,6 +17,9 @@ import ./sound
 
 live other_tabs = storage.watch(saving.journal_key, on.outside_change: _ = catch_up())
 
+// Until the disk has answered, this may be less than the whole game, and mustn't be saved over it.
+pub var is_open = false
+
 var sitting = open_saved_game()
 pub live game = @sitting.shown
 pub var in_hand = last_thrown(@game)
@@ -67,7 +70,11 @@ task settle_in {
 
   if saving.load() is some(found) { warn_if_cut(found) }
 
-  // A first visit is saved at once, so that a reload doesn't deal other discs.
+  await saving.wait_for_disk()
+  _ = catch_up()
+  @is_open = true
+
+  // A first visit is saved before any move, so that a reload doesn't deal other discs.
   if saving.is_empty { save() }
 }
 
@@ -86,7 +93,10 @@ fn open_saved_game() -> Sitting {
   Sitting(saving.load() else new_journal())
 }
 
-fn save() { saving.save(@sitting.journal) }
+fn save() {
+  if not @is_open { panic("a save could take the place of what a crash took") }
+  saving.save(@sitting.journal)
+}
 
 pub fn start_over() {
   @sitting = Sitting(new_journal())
@@ -98,7 +108,7 @@ pub fn start_over() {
 fn catch_up() -> Bool {
   claim before resume(found) { last saving.look_for_news returned saving.News.game(found) }
 
-  news = saving.look_for_news()
+  news = saving.look_for_news(@is_open)
   match news {
     :nothing => {}
     :first_deal => save()
@@ -127,6 +137,16 @@ fn get_ready() {
 
 // A move is saved before it's shown, so that a reload can't take back a bad throw.
 fn make(move: Move) -> Bool {
+  // A move that comes too soon costs nothing.
+  claim if not old @is_open {
+    not result and Sitting.make never called and save never called
+  }
+
+  if not @is_open {
+    toasts.show("The game is still opening, so that move wasn't made.")
+    return false
+  }
+
   // A tab that was frozen hasn't heard of other tabs' moves, and would save over them. So it
   // catches up instead, and drops this move, which was chosen for a game that has moved on.
   if catch_up() {

@@ -190,7 +190,7 @@ test "a first visit's box lasts through a reload, before any throw" {
   expect tab.texts(css(".bag button")) == bag
 }
 
-// A test can't kill the browser. Stet puts back what a crash takes from :unsent, and nothing else.
+// Stet puts back what a crash takes from :unsent, and nothing else. test/crash.py tries real ones.
 test "a throw is saved where it outlasts a crash" {
   tab = open_game(full_round[..3])
   tab.click("Throw")

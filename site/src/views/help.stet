@@ -14,6 +14,7 @@ pub view Help(on.start_over) {
       is_destructive: true,
     )
     if not is_sure { return }
+    await until session.is_open
     session.start_over()
     await on.start_over()
   }

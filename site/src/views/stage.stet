@@ -28,6 +28,9 @@ pub view Stage() {
 fn animate(canvas: HTMLCanvasElement) {
   pen = canvas.get_context("2d") else return
 
+  // Painting would hold up each step of the disk's answer, and with it the first move.
+  await until session.is_open
+
   // Each hole opens with the camera coming down from above the trees.
   var camera = Camera { ..scene_on(session.ground).best_camera(), setback: 40.0, height: 24.0 }
   var last_frame = await Window.next_frame()
