@@ -1,7 +1,9 @@
 import test_tabs { BrowserTab, css, wait }
-import ../helpers { full_round, game_after, open_game }
+import ../helpers { birdie, disc_named, full_round, game_after, open_box_after, open_game, throw }
 import ../rules/game { Game }
+import ../rules/journal { Move }
 import ../rules/notes { sketch }
+import ../rules/physics { Release }
 import ./disc_page { svg_points }
 
 with test_tabs
@@ -56,4 +58,40 @@ test "All notes leaves out a flight that's still in the air" {
   expect tab.count(css(".disc-card")) == 0
   wait(5s)
   expect tab.count(css(".disc-card .sketch")) == 1
+}
+
+fn words_on(tab: BrowserTab, name: Str) -> Text {
+  at = tab.texts(css(".disc-card b")).find(name) else panic("that disc has no card here")
+  tab.texts(css(".disc-card .summary"))[at]
+}
+
+test "a tilted throw's words give its tilt, in the lost box, in All notes and on the disc's page" {
+  tab = open_box_after(birdie)
+  expect words_on(tab, "Lemon Rocket") == "Longest: 55 m at 70%. It only leaned left."
+  tab.click("Try Lemon Rocket")
+  tab.type("Power", "70")
+  tab.type("Tilt", "30")
+  throw(tab)
+
+  words = "Longest: 61 m at 70%, tilted 30° right. From that tilt, it only rolled left."
+  expect tab.texts(css(".page .summary")) == [words]
+  tab.click("Back to the lost box")
+  expect words_on(tab, "Lemon Rocket") == words
+  for button in ["Close", "All notes"] { tab.click(button) }
+  expect words_on(tab, "Lemon Rocket") == words
+}
+
+const three_tries: List<Move> = [
+  :try_out(disc_named("Cherry Fish"), Release { power: 100, tilt: 30 }),
+  :try_out(disc_named("Blush Bolt"), Release { power: 100, tilt: -40 }),
+  :try_out(disc_named("Sky Turtle"), Release { power: 80 }),
+]
+
+test "a tilted throw rolls one way and then back, where a flat one banks and fades" {
+  tab = open_box_after(birdie + three_tries)
+  expect ["Cherry Fish", "Blush Bolt", "Sky Turtle"].map(name => words_on(tab, name)) == [
+    "Longest: 62 m at 100%, tilted 30° right. From that tilt, it rolled right, then back left.",
+    "Longest: 55 m at 100%, tilted 40° left. From that tilt, it rolled left, then back right.",
+    "Longest: 68 m at 80%. It banked right, then faded left.",
+  ]
 }
