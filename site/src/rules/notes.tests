@@ -88,6 +88,21 @@ test "a disc that hit a trunk at once isn't said to fly straight" {
     == "Longest: {meters_flown(flight)} m at 52%. It was stopped too soon to show its curve."
 }
 
+test "a summary gives the tilt of the throw that it tells of" (releases: List<Release>) {
+  flights = releases.map(release => Flight(0, steady, obstacle_course, tee, release))
+  told = flights.max_by(meters_flown) else return
+  (opening, shape) = summary(flights).cut_text(". ")
+  (_, tilt_told) = opening.cut_text("%")
+  match told.release.tilt {
+    0 => expect tilt_told == "" and shape?.contains("tilt") == false
+    tilt => {
+      expect tilt_told == ", tilted {tilt.abs()}° {if tilt < 0 { "left" } else { "right" }}"
+      expect shape?.starts_with("From that tilt, it ") == true
+        or shape == "It was stopped too soon to show its curve."
+    }
+  }
+}
+
 fn shape_told(flight: Flight) -> Text { summary([flight]).cut_text("%. ").1 else "" }
 
 test "a summary tells of the curve that the throw has on open grass, or says that it was stopped" {
