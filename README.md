@@ -45,6 +45,7 @@ The proofs have these limits:
 
 - **The game:** the physics, the holes, the notebook's figures and cards, the scorecard's sums, the map and the controls.
 - **Tracings** lie where the same throw would go with nothing in its way, and a try flies as that throw would. No try reaches the meadow's trees, which are only scenery.
+- **A card's words** give the tilt of any tilted throw that they describe, and fit the card on a phone.
 - **After a mulligan,** the disc and its settings are back in hand, the caption says so, and the hole's map has every throw but that one. Its button is only enabled when it can be taken, and says whether it's spent.
 - **The next hole's map** lays each flight from the tee and swings it, which saves nothing.
 - **On a phone,** each card and that map can be brought into full view, and the charts' figures are at least 12 pixels high. The notice of a failed save doesn't cover Throw. The Mulligan button is on the screen, and covers neither Throw, the map, the sign nor the caption.
@@ -58,7 +59,7 @@ The sounds run in the tests, but nobody has listened to them.
 - The ninth basket has its trade too, which matters for the next round.
 - A disc is in the water only if it comes down there or slides in. There's no out of bounds, wind or luck.
 - A flight that the basket or the water cut short isn't traced, since it doesn't show how far the throw goes.
-- A disc's card tells which way it rolled from the tilt that it was thrown at, and says so if a tree or the basket stopped it first.
+- A disc's card tells of its longest throw, and gives the tilt unless that was flat. It tells which way the disc rolled from that tilt, which needn't be the side it ended on, and says so if a tree or the basket stopped it first.
 - A visit to the meadow is for one throw of one disc, so the bag and the keys 1 to 3 do nothing there. A try is spent and saved as it's thrown. A reload, or a move in another tab, ends the visit.
 - Until the next throw, a reload or another tab shows a mulligan just as it was taken: the caption, the disc in hand and its settings.
 - The discs picked for a trade stay picked through a try, even another tab's. Closing the lost box or reloading drops them.

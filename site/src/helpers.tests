@@ -1,5 +1,5 @@
 import json
-import test_tabs { BrowserTab, css, open_blank_tab }
+import test_tabs { BoundingBox, BrowserTab, css, open_blank_tab }
 import ./rules/disc { DiscId, disc_count }
 import ./rules/game { Game }
 import ./rules/journal { Journal, Move }
@@ -40,6 +40,13 @@ pub fn open_box_after(moves: List<Move>) -> BrowserTab {
 }
 
 pub fn tries_left(tab: BrowserTab) -> Text { tab.texts(css(".tries")).join(" and ") }
+
+pub fn is_inside(inner: BoundingBox, outer: BoundingBox) -> Bool {
+  outer.x - 1.0 <= inner.x
+    and inner.x + inner.width <= outer.x + outer.width + 1.0
+    and outer.y - 1.0 <= inner.y
+    and inner.y + inner.height <= outer.y + outer.height + 1.0
+}
 
 // These leave a putt of two meters on the first hole.
 pub const to_the_green: List<Move> = [

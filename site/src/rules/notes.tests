@@ -88,6 +88,24 @@ test "a disc that hit a trunk at once isn't said to fly straight" {
     == "Longest: {meters_flown(flight)} m at 52%. It was stopped too soon to show its curve."
 }
 
+test "a tilted throw that was stopped says so, and gives its tilt" {
+  (release, words) = each(
+    (
+      Release { aim: -80, power: 55, tilt: -10 },
+      "31 m at 55%, tilted 10° left. From that tilt, it rolled left until it was stopped.",
+    ),
+    (
+      Release { aim: -90, power: 100, tilt: 10 },
+      "31 m at 100%, tilted 10° right. From that tilt, it rolled right until it was stopped.",
+    ),
+    (
+      Release { power: 70, tilt: 10 },
+      "3 m at 70%, tilted 10° right. It was stopped too soon to show its curve.",
+    ),
+  )
+  expect summary([Flight(0, steady, obstacle_course, tee, release)]) == "Longest: {words}"
+}
+
 test "a summary gives the tilt of the throw that it tells of" (releases: List<Release>) {
   flights = releases.map(release => Flight(0, steady, obstacle_course, tee, release))
   told = flights.max_by(meters_flown) else return
@@ -103,7 +121,9 @@ test "a summary gives the tilt of the throw that it tells of" (releases: List<Re
   }
 }
 
-fn shape_told(flight: Flight) -> Text { summary([flight]).cut_text("%. ").1 else "" }
+fn shape_told(flight: Flight) -> Text {
+  summary([flight]).cut_text(". ").1 else panic("there's only one sentence")
+}
 
 test "a summary tells of the curve that the throw has on open grass, or says that it was stopped" {
   var stopped_count = 0

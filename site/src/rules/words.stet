@@ -82,13 +82,28 @@ pub fn result_of(flight: Flight) -> Text {
 // What one disc's flights have shown of it.
 pub fn summary(flights: [Flight]) -> Text {
   longest = flights.max_by(meters_flown) else return "Never thrown. Who knows?"
-  shape = match rolls(longest) {
-    some((first, last)) if side(first) != side(last) =>
-      "It banked {side(first)}, then faded {side(last)}."
-    some((_, last)) if was_stopped(longest) => "It leaned {side(last)} until it was stopped."
-    some((_, last)) => "It only leaned {side(last)}."
-    none => "It was stopped too soon to show its curve."
-  }
+  release = longest.release
+  tilted = if release.tilt == 0 { "" } else { ", tilted {sideways(release.tilt, "°", "")}" }
+  "Longest: {meters_flown(longest)} m at {release.power}%{tilted}. {shape_of(longest)}"
+}
 
-  "Longest: {meters_flown(longest)} m at {longest.release.power}%. {shape}"
+// A tilted disc can roll left all the way and still end up to the right.
+fn shape_of(flight: Flight) -> Text {
+  (early, late) = rolls(flight) else return "It was stopped too soon to show its curve."
+  (first, last) = (side(early), side(late))
+  if flight.release.tilt == 0 {
+    if first != last { return "It banked {first}, then faded {last}." }
+    if was_stopped(flight) { return "It leaned {last} until it was stopped." }
+    "It only leaned {last}."
+  } else {
+    if first != last {
+      return "From that tilt, it rolled {first}, then back {last}."
+    }
+
+    if was_stopped(flight) {
+      return "From that tilt, it rolled {last} until it was stopped."
+    }
+
+    "From that tilt, it only rolled {last}."
+  }
 }

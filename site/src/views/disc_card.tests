@@ -1,5 +1,7 @@
 import test_tabs { BrowserTab, css, wait }
-import ../helpers { birdie, disc_named, full_round, game_after, open_box_after, open_game, throw }
+import ../helpers {
+  birdie, disc_named, full_round, game_after, is_inside, open_box_after, open_game, throw,
+}
 import ../rules/game { Game }
 import ../rules/journal { Move }
 import ../rules/notes { sketch }
@@ -94,4 +96,20 @@ test "a tilted throw rolls one way and then back, where a flat one banks and fad
     "Longest: 55 m at 100%, tilted 40° left. From that tilt, it rolled left, then back right.",
     "Longest: 68 m at 80%. It banked right, then faded left.",
   ]
+}
+
+test "a tilted throw's words fit their card, on a phone too" {
+  set_time_limit(120s)
+  tab = open_game(birdie + three_tries)
+  (button, holder) = each(("Open the lost box", ".pocket label"), ("All notes", "dialog li"))
+  tab.click(button)
+  for (width, height) in [(320, 568), (390, 800), (1280, 800)] {
+    tab.resize(width, height)
+    expect not tab.overflows_horizontally(css("dialog, .disc-card, .disc-card .summary"))
+    (cards, charts) =
+      (tab.bounding_boxes(css(holder)), tab.bounding_boxes(css(".disc-card .chart")))
+    for i, words in tab.bounding_boxes(css(".disc-card .summary")) {
+      expect is_inside(words, cards[i]) and not words.overlaps(charts[i])
+    }
+  }
 }

@@ -1,6 +1,8 @@
 import json
-import test_tabs { BoundingBox, BrowserTab, css, open_tab }
-import ../helpers { birdie, full_round, open_box_after, open_game, sign, throw, to_the_green }
+import test_tabs { BrowserTab, css, open_tab }
+import ../helpers {
+  birdie, full_round, is_inside, open_box_after, open_game, sign, throw, to_the_green,
+}
 import ../rules/journal { Journal }
 
 with test_tabs
@@ -57,13 +59,6 @@ test "a tab that catches up to a later basket doesn't offer the old trade" {
   tab.store(:unsent, "journal", json.encode(later), is_heard: false)
   tab.click("Trade Lemon Rocket for Blush Bolt")
   expect not tab.is_visible("Trade Lemon Rocket for Blush Bolt")
-}
-
-fn is_inside(inner: BoundingBox, outer: BoundingBox) -> Bool {
-  outer.x - 1.0 <= inner.x
-    and inner.x + inner.width <= outer.x + outer.width + 1.0
-    and outer.y - 1.0 <= inner.y
-    and inner.y + inner.height <= outer.y + outer.height + 1.0
 }
 
 test "on a phone, each card and the map can be brought into full view, with no button over it" {
