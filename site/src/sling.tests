@@ -1,5 +1,5 @@
 import test_tabs { BrowserTab, css }
-import ./helpers { open_game, settings, sign }
+import ./helpers { birdie, open_box_after, open_game, settings, sign, tries_left }
 
 with test_tabs
 
@@ -39,14 +39,53 @@ test "a throw by the keyboard in mid-drag isn't followed by a second" {
   expect sign(tab)[1] == "1" and not tab.is_disabled("Throw")
 }
 
-test "a second finger neither moves the throw nor lets it go" {
+fn spread_two_fingers(tab: BrowserTab) {
+  tab.finger_down(canvas, 200.0, 300.0)
+  tab.finger_down(canvas, 200.0, 250.0, finger: 2)
+  tab.finger_move(canvas, 200.0, 360.0)
+  tab.finger_move(canvas, 200.0, 190.0, finger: 2)
+  for finger in each([1, 2], [2, 1]) { tab.finger_up(finger: finger) }
+}
+
+fn expect_untouched(tab: BrowserTab) {
+  expect not tab.is_disabled("Throw") and sign(tab)[1] == "0" and tab.count(css(".page li")) == 0
+  expect settings(tab) == ["at the basket", "70%", "flat"]
+}
+
+test "a pinch on the course throws nothing, and one finger then throws as usual" {
+  tab = open_game([])
+  tab.resize(390, 800)
+  spread_two_fingers(tab)
+  expect_untouched(tab)
+
+  tab.finger_down(canvas, 200.0, 300.0)
+  tab.finger_move(canvas, 200.0, 360.0)
+  tab.finger_up()
+  tab.click("Skip ahead")
+  expect tab.texts(css(".page li b")) == ["21%, flat"]
+}
+
+test "a pinch on the meadow spends no try" {
+  tab = open_box_after(birdie)
+  tab.resize(390, 800)
+  tab.click("Try Sky Turtle")
+  spread_two_fingers(tab)
+  expect not tab.is_disabled("Throw") and settings(tab) == ["straight ahead", "80%", "flat"]
+  tab.click("Back to the lost box")
+  expect tries_left(tab) == "3 tries left"
+}
+
+test "a second finger cancels a full pull, and no drag starts until every finger has lifted" {
   tab = open_game([])
   tab.finger_down(canvas, 400.0, 200.0)
-  tab.finger_move(canvas, 400.0, 600.0)
+  tab.finger_move(canvas, 300.0, 500.0)
+  expect settings(tab) == ["8° right", "100%", "flat"]
   tab.finger_down(canvas, 200.0, 300.0, finger: 2)
-  tab.finger_move(canvas, 100.0, 350.0, finger: 2)
+  expect_untouched(tab)
   tab.finger_up(finger: 2)
-  expect settings(tab) == ["at the basket", "100%", "flat"] and not tab.is_disabled("Throw")
-  tab.finger_up()
-  expect tab.is_visible("Skip ahead")
+  tab.finger_move(canvas, 300.0, 600.0)
+  tab.finger_down(canvas, 200.0, 300.0, finger: 2)
+  tab.finger_move(canvas, 200.0, 450.0, finger: 2)
+  for finger in each([1, 2], [2, 1]) { tab.finger_up(finger: finger) }
+  expect_untouched(tab)
 }
