@@ -89,3 +89,33 @@ test "a second finger cancels a full pull, and no drag starts until every finger
   for finger in each([1, 2], [2, 1]) { tab.finger_up(finger: finger) }
   expect_untouched(tab)
 }
+
+// Where a finger of a pinch can land. The map's point is in meters.
+const landings: List<(Text, F64, F64)> = [
+  (canvas, 400.0, 200.0),
+  (css(".map"), 10.0, -20.0),
+  ("Mulligan", 20.0, 20.0),
+  ("Throw", 30.0, 20.0),
+  (css(".controls"), 5.0, 5.0),
+]
+
+test "wherever two fingers land, and whichever lifts first, they spend and change nothing" {
+  set_time_limit(120s)
+  tab = open_game(birdie[..1])
+  before = tab.screen()
+  (first, second) = (landings[each(0..landings.size)], landings[0])
+  for (one, other) in [(first, second), (second, first)] {
+    for lifted in [1, 2] {
+      tab.finger_down(one.0, one.1, one.2)
+      tab.finger_down(other.0, other.1 + 9.0, other.2, finger: 2)
+      tab.finger_move(canvas, 350.0, 400.0, finger: if one.0 == canvas { 1 } else { 2 })
+      tab.finger_up(finger: lifted)
+
+      // With the other still down, this finger can't start a drag.
+      tab.finger_down(canvas, 300.0, 200.0, finger: lifted)
+      tab.finger_move(canvas, 300.0, 300.0, finger: lifted)
+      for finger in [lifted, 3 - lifted] { tab.finger_up(finger: finger) }
+      expect tab.screen() == before
+    }
+  }
+}
