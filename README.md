@@ -2,7 +2,7 @@
 
 Nine holes of disc golf, from dawn to sunset, played with unlabeled secondhand discs. Each disc banks one way while it's fast and fades the other way as it slows, and you only learn how by throwing it. A notebook sketches every flight. After every basket, you must leave one disc in the lost box and take another.
 
-- **To throw,** drag back on the course for power and sideways to aim, and let go. Or use the sliders, or the keys: the arrows for aim and power, A and D for tilt, 1 to 3 for a disc, and Space.
+- **To throw,** drag back on the course for power and sideways to aim, and let go. Or use the sliders, or the keys: the arrows for aim and power, A and D for tilt, 1 to 3 for a disc, and Space. Escape or a second finger cancels a drag, and puts the aim and power back.
 - **To use what you've learned,** set up a throw much like an earlier one that touched nothing but the ground. That flight is then traced on the grass and the map, from where you now stand.
 - **To take a throw back,** press Mulligan once it has landed. You return to where you threw from, with that disc and its settings, and the stroke comes off. The flight leaves the hole's map, but stays in the notebook. There's one a round, and an unused one lapses. It's only for the latest throw on the hole being played, and not for a try, or a throw into the basket or the water.
 - **To try a disc before you trade,** press Try on its card in the lost box, and throw it once on the meadow. Each basket earns two tries, or three if the hole was finished under par, penalties included. They're for any of the six discs there, and lapse at the trade. A try goes in the notebook like any flight, but is no part of any hole.
@@ -46,6 +46,7 @@ The proofs have these limits:
 - **The game:** the physics, the holes, the notebook's figures and cards, the scorecard's sums, the map and the controls.
 - **Tracings** lie where the same throw would go with nothing in its way, and a try flies as that throw would. No try reaches the meadow's trees, which are only scenery.
 - **A card's words** give the tilt of any tilted throw that they describe, and fit the card on a phone.
+- **A pinch** spends no stroke, try or mulligan.
 - **After a mulligan,** the disc and its settings are back in hand, the caption says so, and the hole's map has every throw but that one. Its button is only enabled when it can be taken, and says whether it's spent.
 - **The next hole's map** lays each flight from the tee and swings it, which saves nothing.
 - **On a phone,** each card and that map can be brought into full view, and the charts' figures are at least 12 pixels high. The notice of a failed save doesn't cover Throw. The Mulligan button is on the screen, and covers neither Throw, the map, the sign nor the caption.
@@ -60,6 +61,7 @@ The sounds run in the tests, but nobody has listened to them.
 - A disc is in the water only if it comes down there or slides in. There's no out of bounds, wind or luck.
 - A flight that the basket or the water cut short isn't traced, since it doesn't show how far the throw goes.
 - A disc's card tells of its longest throw, and gives the tilt unless that was flat. It tells which way the disc rolled from that tilt, which needn't be the side it ended on, and says so if a tree or the basket stopped it first.
+- A second finger cancels a drag wherever on the page it lands, since a pinch can straddle the course's edge. No drag starts, and the hole's map doesn't aim, until every finger has lifted.
 - A visit to the meadow is for one throw of one disc, so the bag and the keys 1 to 3 do nothing there. A try is spent and saved as it's thrown. A reload, or a move in another tab, ends the visit.
 - Until the next throw, a reload or another tab shows a mulligan just as it was taken: the caption, the disc in hand and its settings.
 - The discs picked for a trade stay picked through a try, even another tab's. Closing the lost box or reloading drops them.

@@ -7,6 +7,7 @@ import ./rules/physics { fly }
 import ./rules/sitting { Sitting }
 import ./saving
 import ./session
+import ./sling
 import ./sound
 import ./views/controls { Controls }
 import ./views/map { HoleMap }
@@ -35,7 +36,7 @@ claim never uses fill_box except [Sitting.new]
 claim never uses fly except [Sitting.new, Sitting.make]
 
 view Page() {
-  <main id="game" tabindex="-1" class="game light" on.keydown={keys.press(event)}>
+  <main id="game" tabindex="-1" class="game light" on.keydown={keys.press(event)} on.pointerdown={sling.watch_for_pinch(event)}>
     // Left to itself, the notice of a failed save would lie over the controls.
     <div role="presentation" class="notices" on.keydown={keys.keep_space(event)}>
       <notices.Notices/>

@@ -1,4 +1,5 @@
 // Throwing by dragging, as with a slingshot: pull back for power, and sideways to aim.
+import browser
 import ./rules/geometry { rounded }
 import ./rules/physics { Release }
 import ./session
@@ -14,6 +15,9 @@ type Grip { pointer: Int, x: F64, y: F64, before: Release, is_taut: Bool = false
 
 var grip: Grip? = none
 
+// A second finger has landed since the latest press began.
+pub var is_pinching = false
+
 pub live is_taut = @grip?.is_taut else false
 
 // A throw by the keyboard or in another tab ends a drag, or letting go would throw again. So does
@@ -27,6 +31,13 @@ task drop_grip {
 pub fn take_hold(event: PointerEvent) {
   if @grip is not none or event.button != 0 or not session.can_throw { return }
   @grip = Grip { pointer: event.id, x: event.x, y: event.y, before: session.release }
+}
+
+// This hears every press on the page, after `take_hold`, so it also drops a hold that a second
+// finger has just taken. A finger is only primary if it landed when no other was down.
+pub fn watch_for_pinch(event: PointerEvent) {
+  @is_pinching = browser.event_of(event.handle)?.as<browser.PointerEvent>()?.is_primary == false
+  if @is_pinching { cancel() }
 }
 
 pub fn pull(event: PointerEvent) {

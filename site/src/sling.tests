@@ -92,7 +92,7 @@ test "a second finger cancels a full pull, and no drag starts until every finger
 
 // Where a finger of a pinch can land. The map's point is in meters.
 const landings: List<(Text, F64, F64)> = [
-  (canvas, 400.0, 200.0),
+  (canvas, 100.0, 150.0),
   (css(".map"), 10.0, -20.0),
   ("Mulligan", 20.0, 20.0),
   ("Throw", 30.0, 20.0),
@@ -102,20 +102,29 @@ const landings: List<(Text, F64, F64)> = [
 test "wherever two fingers land, and whichever lifts first, they spend and change nothing" {
   set_time_limit(120s)
   tab = open_game(birdie[..1])
+  tab.resize(390, 600)
   before = tab.screen()
   (first, second) = (landings[each(0..landings.size)], landings[0])
   for (one, other) in [(first, second), (second, first)] {
     for lifted in [1, 2] {
       tab.finger_down(one.0, one.1, one.2)
       tab.finger_down(other.0, other.1 + 9.0, other.2, finger: 2)
-      tab.finger_move(canvas, 350.0, 400.0, finger: if one.0 == canvas { 1 } else { 2 })
+      tab.finger_move(canvas, 80.0, 250.0, finger: if one.0 == canvas { 1 } else { 2 })
       tab.finger_up(finger: lifted)
 
       // With the other still down, this finger can't start a drag.
-      tab.finger_down(canvas, 300.0, 200.0, finger: lifted)
-      tab.finger_move(canvas, 300.0, 300.0, finger: lifted)
+      tab.finger_down(canvas, 170.0, 150.0, finger: lifted)
+      tab.finger_move(canvas, 170.0, 250.0, finger: lifted)
       for finger in [lifted, 3 - lifted] { tab.finger_up(finger: finger) }
       expect tab.screen() == before
     }
   }
+}
+
+test "after a pinch, a tap on the map aims again" {
+  tab = open_game([])
+  spread_two_fingers(tab)
+  tab.finger_down(css(".map"), 10.0, -20.0)
+  tab.finger_up()
+  expect settings(tab)[0].ends_with("° right")
 }

@@ -6,6 +6,7 @@ import ../rules/hole { Hole, tee }
 import ../rules/notes { flights_on_hole, meters_flown, tracing }
 import ../rules/physics { Aim, Frame, launch_heading }
 import ../session
+import ../sling
 import ./disc_page { svg_points }
 
 const margin = 9.0
@@ -44,9 +45,10 @@ pub view HoleMap() {
     viewBox={@extent.view_box()}
     role="img"
     aria-label="A map of the hole"
-    on.pointerup={session.set_release(
-      aim: bearing_of(event, @extent, session.game.hole, session.game.lie)
-    )}
+    on.pointerup={
+      if sling.is_pinching { return }
+      session.set_release(aim: bearing_of(event, @extent, session.game.hole, session.game.lie))
+    }
   >
     <Land hole={session.game.hole}/>
     for i, flight in flights_on_hole(session.game) key i {
