@@ -32,6 +32,14 @@ pub fn throw(tab: BrowserTab) {
   tab.click("Skip ahead")
 }
 
+// Presses the mouse on a button, slides onto the course, and lets go there.
+pub fn give_up_press(tab: BrowserTab, button: Str) {
+  tab.hover(button)
+  tab.pointer_down()
+  tab.point_at(css("canvas"), 400.0, 30.0)
+  tab.pointer_up()
+}
+
 // Opens the page after these moves, which end at a basket, and then opens the lost box.
 pub fn open_box_after(moves: List<Move>) -> BrowserTab {
   tab = open_game(moves)

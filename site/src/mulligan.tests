@@ -1,6 +1,8 @@
 // Taking a throw back, on the page.
 import test_tabs { BrowserTab, css, open_blank_tab, open_tab }
-import ./helpers { birdie, full_round, open_game, settings, sign, throw, trade_of, tries_left }
+import ./helpers {
+  birdie, full_round, give_up_press, open_game, settings, sign, throw, trade_of, tries_left,
+}
 import ./rules/journal { Move }
 import ./rules/physics { Release }
 
@@ -174,4 +176,29 @@ test "after a mulligan, by the mouse or by Space, the keys adjust the throw and 
   expect sign(tab)[1] == "0" and settings(tab) == ["10° left", "35%", "20° right"]
   for key in ["up", "space", "escape"] { tab.press(key) }
   expect tab.texts(css(".page li b")) == ["36%, 20° right", "35%, 20° right"]
+}
+
+test "after a press on Mulligan that was given up, Space putts" {
+  tab = open_game(birdie[..1])
+  if each(false, true) { tab.focus("Mulligan") }
+  give_up_press(tab, "Mulligan")
+  for key in ["space", "escape"] { tab.press(key) }
+  expect tab.texts(css(".page li b")) == ["10%, flat", "70%, flat"]
+  expect tab.is_visible("2 strokes on a par 3.")
+
+  for button in ["Open the lost box", "Choose Lemon Rocket", "Choose Blush Bolt"] {
+    tab.click(button)
+  }
+
+  tab.click("Trade Lemon Rocket for Blush Bolt")
+  expect status(tab) == unspent
+}
+
+test "Tab reaches Mulligan, and Space or Enter presses it, even after a press was given up" {
+  tab = open_game(birdie[..1])
+  if each(false, true) { give_up_press(tab, "Mulligan") }
+  tab.press("tab")
+  expect tab.is_focused("Mulligan")
+  tab.press(each("space", "enter"))
+  expect sign(tab)[1] == "0" and status(tab) == spent
 }
