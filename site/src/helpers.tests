@@ -32,11 +32,11 @@ pub fn throw(tab: BrowserTab) {
   tab.click("Skip ahead")
 }
 
-// Presses the mouse on a button, slides onto the course, and lets go there.
-pub fn give_up_press(tab: BrowserTab, button: Str) {
+// Presses the mouse on a button, slides off it, and lets go.
+pub fn give_up_press(tab: BrowserTab, button: Str, onto: Str = css("canvas")) {
   tab.hover(button)
   tab.pointer_down()
-  tab.point_at(css("canvas"), 400.0, 30.0)
+  tab.point_at(onto, 400.0, 10.0)
   tab.pointer_up()
 }
 

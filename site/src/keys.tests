@@ -1,5 +1,5 @@
 import test_tabs { css }
-import ./helpers { open_game, settings, sign, throw }
+import ./helpers { birdie, give_up_press, open_box_after, open_game, settings, sign, throw }
 import ./rules/physics { Release }
 
 with test_tabs
@@ -67,6 +67,44 @@ test "Space throws after whatever was done with the mouse" {
   // The refused trade brings up a toast to dismiss.
   tab = open_game([:throw(0, Release { power: 20 }), :trade(1, 2)])
   for target in errands[each(0..errands.size)] { tab.click(target) }
+  tab.press("space")
+  expect tab.is_visible("Skip ahead")
+}
+
+test "Space throws after a press on any button was given up" {
+  set_time_limit(120s)
+  tab = open_game([:throw(0, Release { power: 20 }), :trade(1, 2)])
+  tab.type("Power", "1")
+  buttons = [
+    "Dismiss",
+    "Mulligan",
+    "Throw",
+    "Lilac Wren",
+    "All notes",
+    "Scores",
+    "Help",
+    "Mute",
+    css(".page li:last-child button"),
+  ]
+  for i, button in buttons {
+    give_up_press(tab, button)
+    for key in ["space", "escape"] { tab.press(key) }
+    expect sign(tab)[1] == "{i + 2}"
+  }
+}
+
+test "at the lost box, Space doesn't finish a press that was given up" {
+  tab = open_box_after(birdie)
+  for button in ["Choose Lemon Rocket", "Choose Blush Bolt"] { tab.click(button) }
+  before = tab.screen()
+  for button in ["Try Sky Turtle", "Trade Lemon Rocket for Blush Bolt"] {
+    give_up_press(tab, button, onto: css(".contents > p"))
+    tab.press("space")
+    expect tab.screen() == before
+  }
+
+  tab.click("Try Sky Turtle")
+  give_up_press(tab, "Back to the lost box")
   tab.press("space")
   expect tab.is_visible("Skip ahead")
 }
