@@ -46,7 +46,7 @@ The proofs have these limits:
 - **The game:** the physics, the holes, the notebook's figures and cards, the scorecard's sums, the map and the controls.
 - **Tracings** lie where the same throw would go with nothing in its way, and a try flies as that throw would. No try reaches the meadow's trees, which are only scenery.
 - **A card's words** give the tilt of any tilted throw that they describe, and fit the card on a phone.
-- **A pinch** spends no stroke, try or mulligan.
+- **A pinch, or a press that's given up,** spends no stroke, try or mulligan. The mouse never gives a button the focus, so Space goes on throwing. A button that's reached with Tab takes Space or Enter.
 - **After a mulligan,** the disc and its settings are back in hand, the caption says so, and the hole's map has every throw but that one. Its button is only enabled when it can be taken, and says whether it's spent.
 - **The next hole's map** lays each flight from the tee and swings it, which saves nothing.
 - **On a phone,** each card and that map can be brought into full view, and the charts' figures are at least 12 pixels high. The notice of a failed save doesn't cover Throw. The Mulligan button is on the screen, and covers neither Throw, the map, the sign nor the caption.

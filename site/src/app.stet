@@ -36,7 +36,14 @@ claim never uses fill_box except [Sitting.new]
 claim never uses fly except [Sitting.new, Sitting.make]
 
 view Page() {
-  <main id="game" tabindex="-1" class="game light" on.keydown={keys.press(event)} on.pointerdown={sling.watch_for_pinch(event)}>
+  <main
+    id="game"
+    tabindex="-1"
+    class="game light"
+    on.keydown={keys.press(event)}
+    on.mousedown={keys.keep_focus_off_buttons(event)}
+    on.pointerdown={sling.watch_for_pinch(event)}
+  >
     // Left to itself, the notice of a failed save would lie over the controls.
     <div role="presentation" class="notices" on.keydown={keys.keep_space(event)}>
       <notices.Notices/>

@@ -74,19 +74,13 @@ test "Space throws after whatever was done with the mouse" {
 test "Space throws after a press on any button was given up" {
   set_time_limit(120s)
   tab = open_game([:throw(0, Release { power: 20 }), :trade(1, 2)])
-  tab.type("Power", "1")
   buttons = [
-    "Dismiss",
-    "Mulligan",
-    "Throw",
-    "Lilac Wren",
-    "All notes",
-    "Scores",
-    "Help",
-    "Mute",
-    css(".page li:last-child button"),
+    css(".page li button"), "Dismiss", "Mulligan", "Throw", "Lilac Wren", "All notes", "Scores",
+    "Help", "Mute",
   ]
   for i, button in buttons {
+    // These throws mustn't finish the hole.
+    tab.type("Power", "1")
     give_up_press(tab, button)
     for key in ["space", "escape"] { tab.press(key) }
     expect sign(tab)[1] == "{i + 2}"
