@@ -1,7 +1,7 @@
 import json
 import test_tabs { BrowserTab, css, open_blank_tab, open_tab }
 import ./helpers {
-  birdie, full_round, game_after, open_box_after, open_game, sign, tries_left, try_of,
+  birdie, full_round, game_after, open_box_after, open_game, sign, trade_of, tries_left, try_of,
 }
 import ./rules/words { result_of }
 
@@ -125,11 +125,47 @@ test "however a game came to be unsaved, a new tab joins it, and it's saved agai
   expect saved_journal(first).moves.size == 1
 }
 
+fn start_over_in(tab: BrowserTab) {
+  for button in ["Help", "Start over with a new box", "Start over"] { tab.click(button) }
+}
+
 test "starting over in one tab starts over in another" {
   (first, second) = (open_game(full_round[..9]), open_tab("/"))
-  for button in ["Help", "Start over with a new box", "Start over"] { second.click(button) }
+  start_over_in(second)
   expect saved_journal(first).moves.is_empty()
   expect_shown(first, Game(saved_journal(first).seed))
+}
+
+// Two tabs are on hole 2 when the site's data is cleared.
+fn open_two_tabs_and_clear() -> List<BrowserTab> {
+  tabs = [open_game(birdie + [trade_of("Lemon Rocket", "Blush Bolt")]), open_tab("/")]
+  tabs[0].store(:local, "journal", none)
+  tabs[0].store(:unsent, "journal", none)
+  tabs
+}
+
+fn expect_new_box(tabs: [BrowserTab]) {
+  saved = saved_journal(tabs[0])
+  expect saved.seed != 1 and saved.moves.is_empty()
+  for tab in tabs {
+    expect_shown(tab, Game(saved.seed))
+    expect tab.texts(css(".sign .numeral")) == ["Hole 1"]
+  }
+}
+
+test "after the site's data is cleared, starting over deals a new box in both tabs" {
+  tabs = open_two_tabs_and_clear()
+  start_over_in(tabs[each(0, 1)])
+  expect_new_box(tabs)
+  tabs[0].reload()
+  expect_new_box(tabs)
+}
+
+test "after the site's data is cleared, a third tab joins the game that two have open" {
+  for tab in open_two_tabs_and_clear() + [open_tab("/")] {
+    expect tab.texts(css(".bag button")) == ["Blush Bolt", "Cherry Fish", "Lilac Wren"]
+    expect tab.texts(css(".sign .numeral")) == ["Hole 2"]
+  }
 }
 
 test "throws that couldn't be saved are saved with the next one that can" {
