@@ -168,6 +168,38 @@ test "after the site's data is cleared, a third tab joins the game that two have
   }
 }
 
+type Asked = another_tab | new_box
+
+test "whenever the save is lost, Start over changes every tab's box, and a new tab changes none" {
+  set_time_limit(120s)
+  var tabs: List<BrowserTab> = [open_game(full_round[..3]), open_tab("/")]
+  tabs[1].set_frame_rate(4)
+  tabs[0].store(:local, "journal", none)
+  left_behind = each(none, some("spoiled"))
+  for asked in each([Asked.new_box, :another_tab, :new_box], [:another_tab, :new_box, :new_box]) {
+    before = saved_journal(tabs[0])
+    tabs[0].store(:unsent, "journal", left_behind)
+    match asked {
+      :another_tab => {
+        tabs.insert(0, open_tab("/"))
+        tabs[0].set_frame_rate(4)
+      }
+      :new_box => start_over_in(tabs[0])
+    }
+
+    after = saved_journal(tabs[0])
+    expect if asked == :new_box {
+      after.seed != before.seed and after.moves.is_empty()
+    } else {
+      after == before
+    }
+
+    var replayed = copy after
+    model = replayed.replay()
+    for tab in tabs { expect_shown(tab, model) }
+  }
+}
+
 test "throws that couldn't be saved are saved with the next one that can" {
   tab = open_game(full_round[..9])
   tab.set_storage_full(true)
