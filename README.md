@@ -30,7 +30,7 @@ These rules are proved, within the limits that follow them. The claims are in si
 - **Each basket earns two tries, or three under par,** and they lapse at the trade. While one is left, any disc in the bag or on offer can be tried.
 - **A try changes nothing but the notebook and the tries left,** so the trade is still forced. The map and the caption of the hole being played leave tries out.
 - **The trade leads to the hole that the lost box gives as the next one.**
-- **Playing a save's moves again gives the very same game.** A save is a seed and a list of moves. When another tab adds moves to it, this tab keeps its box and all its flights.
+- **Playing a save's moves again gives the very same game.** A save is a seed and a list of moves, and says if the player started over. When another tab adds moves to it, this tab keeps its box and all its flights.
 - **No move is made while the game is still opening.** That nothing else is saved then is checked on every save.
 
 The proofs have these limits:
@@ -38,7 +38,7 @@ The proofs have these limits:
 - **The controls and the pictures are only tested.** That includes whether a button makes the right move with the chosen discs, and whether each map, tracing and caption shows the right flights and hole.
 - **Saving is only tested:** that each move is saved, that a tab adds to the newest save, and that the player is told when a save can't be loaded whole. Moves can be lost if storage is full or cleared, and if two tabs move within a few milliseconds, only one move counts. A lost move is undone, so its flight leaves the notebook, and a lost mulligan or try can be taken again.
 - **Surviving a crash is only tested,** in a real Chromium, with each kind of move made too soon. The wait has no time limit, so a slow disk makes it longer, and a browser that never answers shows no course and takes no move. One that refuses storage plays on. That the answer comes after the lost moves are back is how Stet behaves today, and not something that it promises. A move reaches the disk a few tenths of a second after it's made, and a crash before then can still take it.
-- **Changing games is only tested:** that starting over deals a new box, and that the page never goes back to an earlier state of a game. REVIEWS.md has a case in which starting over fails.
+- **Changing games is only tested:** that starting over deals a new box in every tab, even after the save was lost, that opening a tab doesn't, and that the page never goes back to an earlier state of a game.
 - **The proofs don't rule out a panic,** and those about the page rest on Stet's experimental model of one.
 
 ## What's only tested
@@ -67,7 +67,7 @@ The sounds run in the tests, but nobody has listened to them.
 - The discs picked for a trade stay picked through a try, even another tab's. Closing the lost box or reloading drops them.
 - The next hole's map has room for the laid flights as they're aimed at the basket. A wide swing runs them off its side.
 - All tabs share one game. A tab that has missed another's moves catches up at its next move, and says that the move wasn't made. It drops any moves of its own that it couldn't save.
-- If the save is erased while a tab is open, that tab saves its game again at its next move, or when another tab opens. A frozen tab that missed the erasing follows the new game instead.
+- If the save is erased while a tab is open, that tab saves its game again at its next move, or when another tab opens. Starting over still changes every tab's box. A frozen tab that missed the erasing follows the new game instead.
 - A save that can't be read gives a new game, and one with a refused move goes on from before it. The old text is kept under journal.unread or journal.uncut, but nothing on the page restores it. A release from before tries, or before mulligans, can't read a save that has one.
 - Five of the box's sixteen discs are warped, and curve the opposite way to the rest.
 

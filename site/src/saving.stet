@@ -60,5 +60,6 @@ pub fn look_for_news(is_open: Bool) -> News {
   before = replace(edit @seen, read_save())
   journal = @seen else return :nothing
   if journal == before { return :nothing }
-  if is_open and before is none and journal.moves.is_empty() { :first_deal } else { :game(journal) }
+  is_unasked = journal.moves.is_empty() and journal.replaces is none
+  if is_open and before is none and is_unasked { :first_deal } else { :game(journal) }
 }

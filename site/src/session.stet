@@ -99,7 +99,7 @@ fn save() {
 }
 
 pub fn start_over() {
-  @sitting = Sitting(new_journal())
+  @sitting = Sitting(Journal { ..new_journal(), replaces: @sitting.journal.seed })
   save()
   get_ready()
 }

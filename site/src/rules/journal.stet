@@ -12,7 +12,13 @@ pub type Move =
   | try_out(disc: DiscId, release: Release)
   | mulligan
 
-pub data Journal { seed: Int, moves: List<Move> = [] }
+pub data Journal {
+  seed: Int,
+  moves: List<Move> = [],
+  // If the player started over, this is the seed of the game that they gave up.
+  replaces: Int? = none,
+}
+
 pub Journal is Json
 
 // The first move that the rules refuse is struck out, along with all that follow it.
