@@ -7,7 +7,8 @@ Nine holes of disc golf, from dawn to sunset, played with unlabeled secondhand d
 - **To take a throw back,** press Mulligan once it has landed. You return to where you threw from, with that disc and its settings, and the stroke comes off. The flight leaves the hole's map, but stays in the notebook. There's one a round, and an unused one lapses. It's only for the latest throw on the hole being played, and not for a try, or a throw into the basket or the water.
 - **To try a disc before you trade,** press Try on its card in the lost box, and throw it once on the meadow. Each basket earns two tries, or three if the hole was finished under par, penalties included. They're for any of the six discs there, and lapse at the trade. A try goes in the notebook like any flight, but is no part of any hole.
 - **To scout the next hole,** pick two discs in the lost box. Their noted flights that touched nothing but the ground are laid on its map, from the tee. Drag on the map, or use the slider under it, to swing the aim up to 90° either way.
-- **The game is saved** in your browser, where it outlasts a crash. As it opens, the page takes no move until the browser's disk has answered, which is usually a tenth of a second. An earlier move costs nothing, and the page says that it wasn't made. The bag and the notebook go on into the next round, and a disc that you traded away may turn up again.
+- **The game is saved** in your browser, where it outlasts a crash. The bag and the notebook go on into the next round, and a disc that you traded away may turn up again.
+- **As it opens,** the page takes no move until the browser's disk has answered, which usually takes a tenth of a second. A move that's tried before then costs nothing, and the page says that it wasn't made.
 
 It's written in Stet, whose pages are experimental. It has only been tried in Chromium.
 
@@ -31,13 +32,13 @@ These rules are proved, within the limits that follow them. The claims are in si
 - **A try changes nothing but the notebook and the tries left,** so the trade is still forced. The map and the caption of the hole being played leave tries out.
 - **The trade leads to the hole that the lost box gives as the next one.**
 - **Playing a save's moves again gives the very same game.** A save is a seed and a list of moves, and says if the player started over. When another tab adds moves to it, this tab keeps its box and all its flights.
-- **No move is made while the game is still opening.** That nothing else is saved then is checked on every save.
+- **No move is made while the game is still opening.** That nothing else is saved then is checked on every save. That the opening lasts until the whole game is back is only tested.
 
 The proofs have these limits:
 
 - **The controls and the pictures are only tested.** That includes whether a button makes the right move with the chosen discs, and whether each map, tracing and caption shows the right flights and hole.
-- **Saving is only tested:** that each move is saved, that a tab adds to the newest save, and that the player is told when a save can't be loaded whole. Moves can be lost if storage is full or cleared, and if two tabs move within a few milliseconds, only one move counts. A lost move is undone, so its flight leaves the notebook, and a lost mulligan or try can be taken again.
-- **Surviving a crash is only tested,** in a real Chromium, with each kind of move made too soon. The wait has no time limit, so a slow disk makes it longer, and a browser that never answers shows no course and takes no move. One that refuses storage plays on. That the answer comes after the lost moves are back is how Stet behaves today, and not something that it promises. A move reaches the disk a few tenths of a second after it's made, and a crash before then can still take it.
+- **Saving is only tested:** that each move is saved, that a tab adds to the newest save, and that the player is told when a save can't be loaded whole. A move that's lost, as under Known limits, is undone: its flight leaves the notebook, and a mulligan or a try can be taken again.
+- **Surviving a crash is only tested,** by test/crash.py, which makes each kind of move too soon in a real Chromium. It rests on Stet putting lost moves back before it answers the page's read of the disk, which it does but doesn't promise.
 - **Changing games is only tested:** that starting over deals a new box in every tab, even after the save was lost, that opening a tab doesn't, and that the page never goes back to an earlier state of a game.
 - **The proofs don't rule out a panic,** and those about the page rest on Stet's experimental model of one.
 
@@ -47,13 +48,25 @@ The proofs have these limits:
 - **Tracings** lie where the same throw would go with nothing in its way, and a try flies as that throw would. No try reaches the meadow's trees, which are only scenery.
 - **A card's words** give the tilt of any tilted throw that they describe, and fit the card on a phone.
 - **A pinch, or a press that's given up,** spends no stroke, try or mulligan. The mouse never gives a button the focus, so Space goes on throwing. A button that's reached with Tab takes Space or Enter.
-- **After a mulligan,** the disc and its settings are back in hand, the caption says so, and the hole's map has every throw but that one. Its button is only enabled when it can be taken, and says whether it's spent.
+- **After a mulligan,** the disc and its settings are back in hand, the caption says so, and the hole's map has every throw but that one. Once the game is open, its button is only enabled when it can be taken, and says whether it's spent.
 - **The next hole's map** lays each flight from the tee and swings it, which saves nothing.
 - **On a phone,** each card and that map can be brought into full view, and the charts' figures are at least 12 pixels high. The notice of a failed save doesn't cover Throw. The Mulligan button is on the screen, and covers neither Throw, the map, the sign nor the caption.
 - **The canvas** is read back for the shore on every hole that has water, the disc and its trail through one flight, one tracing, and one try with the meadow's 50 m ring. Those tests use the page's own camera, whose perspective is tested separately. The trees, the basket, the player and the meadow's signs have only been checked by eye.
 - **Old saves** are played again through today's rules, so a change to the box, the holes or the physics changes them. site/src/saves.tests pins a save of two rounds, and samples of all three that reach into later rounds. One from before there were tries gets them if it's waiting at a trade, and one from before mulligans has this round's unspent.
 
 The sounds run in the tests, but nobody has listened to them.
+
+## Known limits
+
+- **The wait for the disk has no time limit.** A slow computer waits longer, and a browser that never answers shows no course and takes no move. One that refuses storage plays on, unsaved.
+- **A move takes a few tenths of a second to reach the disk,** and a crash before then can take it.
+- **Moves can be lost if storage is full or cleared.** With full storage the page warns of it, but a reload or another tab can then give a second mulligan.
+- **A damaged save can't be got back.** Its text is kept under journal.unread or journal.uncut, but nothing on the page restores it.
+- **A frozen tab can lose the only copy of a game.** If it misses the save being erased, it follows a new tab's box, with no message.
+- **Of two moves made in two tabs within a few milliseconds,** one is dropped with no message.
+- **On a phone, a swipe that scrolls the page from a slider** moves that slider too.
+- **In a very short window,** such as 844 by 340, the warning about a damaged save covers Throw until it's dismissed.
+- **The keys A and D do nothing on a Russian layout.**
 
 ## Where the brief is silent
 
@@ -67,8 +80,8 @@ The sounds run in the tests, but nobody has listened to them.
 - The discs picked for a trade stay picked through a try, even another tab's. Closing the lost box or reloading drops them.
 - The next hole's map has room for the laid flights as they're aimed at the basket. A wide swing runs them off its side.
 - All tabs share one game. A tab that has missed another's moves catches up at its next move, and says that the move wasn't made. It drops any moves of its own that it couldn't save.
-- If the save is erased while a tab is open, that tab saves its game again at its next move, or when another tab opens. Starting over still changes every tab's box. A frozen tab that missed the erasing follows the new game instead.
-- A save that can't be read gives a new game, and one with a refused move goes on from before it. The old text is kept under journal.unread or journal.uncut, but nothing on the page restores it. A release from before tries, or before mulligans, can't read a save that has one.
+- If the save is erased while a tab is open, that tab saves its game again at its next move, or when another tab opens. Starting over still changes every tab's box.
+- A save that can't be read gives a new game, and one with a refused move goes on from before it. A release from before tries, or before mulligans, can't read a save that has one.
 - Five of the box's sixteen discs are warped, and curve the opposite way to the rest.
 
 ## The code
