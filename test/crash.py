@@ -38,6 +38,13 @@ SLOW_DISK = """{
   };
 }"""
 
+# This is what a page meets in a browser that's set to block all site data.
+NO_STORAGE = """for (const name of ["localStorage", "sessionStorage", "indexedDB"]) {
+  Object.defineProperty(window, name, {
+    get() { throw new DOMException("Access is denied.", "SecurityError"); },
+  });
+}"""
+
 
 class Browser:
     """One tab, driven by the DevTools protocol. It's killed when its `with` ends."""
@@ -87,6 +94,9 @@ class Browser:
 
     def wait_for(self, script):
         expect(lambda: self.run(f"Boolean({script})") or f"not {script}", True)
+
+    def wait_for_words(self, words):
+        self.wait_for(f"document.body.innerText.includes({json.dumps(words)})")
 
     def visit(self, path):
         self.run("window.is_old = true")
@@ -206,6 +216,30 @@ def a_first_visits_box_is_kept_even_before_any_throw(profile):
         expect(lambda: browser.texts(".bag button"), bag)
 
 
+def a_first_visit_refuses_a_quick_throw_and_saves_its_box_when_the_disk_answers(profile):
+    with Browser(profile) as browser:
+        browser.open_game(is_disk_awake=False)
+        browser.press(" ", "Space")
+        browser.wait_for_words("The game is still opening, so that move wasn't made.")
+        expect(lambda: browser.texts(".sign dd")[1], "0")
+        expect(lambda: browser.run(SAVE), None)
+        browser.wake_disk()
+        browser.wait_for(SAVE)
+        expect(lambda: browser.saved()["moves"], [])
+        browser.press(" ", "Space")
+        expect(lambda: browser.saved()["moves"], [throw(70)])
+
+
+def a_browser_that_refuses_storage_plays_on_and_says_so(profile):
+    with Browser(profile) as browser:
+        browser.call("Page.addScriptToEvaluateOnNewDocument", source=NO_STORAGE)
+        browser.open_game()
+        browser.wait_for_words("couldn't be saved")
+        browser.press(" ", "Space")
+        browser.press("Escape", "Escape")
+        expect(lambda: browser.texts(".page li b"), ["70%, flat"])
+
+
 def starting_over_waits_for_the_disk(profile):
     with Browser(profile) as browser:
         browser.store([throw(70)])
@@ -292,5 +326,7 @@ with concurrent.futures.ThreadPoolExecutor(2) as pool:
         a_quick_throw_keeps_the_mulligan_and_the_throws_after_it,
         a_quick_throw_keeps_a_first_visits_box,
         a_first_visits_box_is_kept_even_before_any_throw,
+        a_first_visit_refuses_a_quick_throw_and_saves_its_box_when_the_disk_answers,
+        a_browser_that_refuses_storage_plays_on_and_says_so,
         starting_over_waits_for_the_disk,
     ]))))

@@ -1,4 +1,4 @@
-import test_tabs { css }
+import test_tabs { css, wait }
 import ./helpers { birdie, give_up_press, open_box_after, open_game, settings, sign, throw }
 import ./rules/physics { Release }
 
@@ -112,4 +112,32 @@ test "Escape gives a dialog's focus back to its button, unless the mouse opened 
   tab.press("escape")
   tab.press("space")
   expect tab.is_visible("Skip ahead")
+}
+
+test "Space throws only once, however long it's held" {
+  tab = open_game([])
+  tab.key_down("space")
+  for _ in 0..7 {
+    wait(1s)
+    tab.key_repeat("space")
+  }
+
+  tab.key_up("space")
+  expect sign(tab) == ["3", "1", "17 m"] and not tab.is_disabled("Throw")
+}
+
+test "Space throws after a click on a slider, or on the disc's name" {
+  tab = open_game([])
+  tab.click(each("Power", css(".page h2")))
+  tab.press("space")
+  expect tab.is_visible("Skip ahead")
+}
+
+test "a button that's pressed by Space keeps the focus, and nothing is thrown" {
+  tab = open_game([])
+  tab.focus("Mute")
+  for label in ["Unmute", "Mute"] {
+    tab.press("space")
+    expect tab.is_focused(label) and sign(tab)[1] == "0" and not tab.is_disabled("Throw")
+  }
 }

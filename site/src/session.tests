@@ -1,7 +1,8 @@
 import json
 import test_tabs { BrowserTab, css, open_blank_tab, open_tab }
 import ./helpers {
-  birdie, full_round, game_after, open_box_after, open_game, sign, trade_of, tries_left, try_of,
+  birdie, full_round, game_after, open_box_after, open_game, settings, sign, trade_of, tries_left,
+  try_of,
 }
 import ./rules/words { result_of }
 
@@ -389,4 +390,31 @@ test "a tab that missed another's moves gets no second mulligan, and takes back 
   expect saved_journal(tab) == newer and tab.has_text(css(".toast"), "that move wasn't made")
   expect_shown(tab, game_after(newer.moves))
   expect tab.is_disabled("Mulligan") == missed.has(:mulligan)
+}
+
+test "starting over while a try is in the air leaves nothing of the meadow" {
+  tab = open_box_after(birdie)
+  tab.click("Try Sky Turtle")
+  expect tab.texts(css(".caption p")) == ["A throw here costs a try, but no stroke."]
+  tab.click("Throw")
+  expect tab.is_visible("Skip ahead")
+  start_over_in(tab)
+
+  expect_new_box([tab])
+  expect tab.texts(css(".sign h2")) == ["Hole 1 First Light"] and sign(tab) == ["3", "0", "56 m"]
+  expect tab.count(css("dialog, .sketch")) == 0 and tab.is_visible("1 left this round")
+  expect settings(tab) == ["at the basket", "70%", "flat"]
+  tab.press("space")
+  expect saved_journal(tab).moves == [Move.throw(0, Release { power: 70 })]
+}
+
+test "a save that was started over opens like any other, and goes on saying so" {
+  tab = open_game([])
+  tab.store(:unsent, "journal", `{"seed":1,"moves":[],"replaces":7}`, is_heard: false)
+  tab.reload()
+  expect tab.texts(css(".bag button")) == ["Lemon Rocket", "Cherry Fish", "Lilac Wren"]
+  expect tab.count(css(".toast")) == 0
+  tab.click("Throw")
+  expect tab.stored(:unsent, "journal")
+    == `{"seed":1,"moves":[{"throw":[0,{"aim":0,"power":70,"tilt":0}]}],"replaces":7}`
 }

@@ -1,5 +1,5 @@
 import test_tabs { css }
-import ../helpers { birdie, full_round, open_game, throw, trade_of, try_of }
+import ../helpers { birdie, full_round, open_game, sign, throw, trade_of, try_of }
 import ../rules/physics { Release }
 
 with test_tabs
@@ -67,4 +67,16 @@ test "a try is marked in its disc's list, and traced on the next hole, but is no
 test "a try changes neither the finished hole's map nor the disc in hand" {
   tab = open_game(birdie + [try_of("Cherry Fish")])
   expect tab.count(css(".track")) == 2 and tab.texts(css(".page h2")) == ["Lemon Rocket"]
+}
+
+test "a throw off a trunk is told as one, in the caption, the sketch, the list and the summary" {
+  tab = open_game([])
+  tab.type("Aim", "-5")
+  tab.type("Power", "65")
+  throw(tab)
+  expect tab.texts(css(".caption p")) == ["Off a trunk! It went 32 m."] and sign(tab)[2] == "24 m"
+  expect tab.count(css(".sketch path")) == 1 and tab.count(css(".sketch circle")) == 0
+  expect tab.texts(css(".page li span")) == ["32 m, hit a tree"]
+  expect tab.texts(css(".page .summary"))
+    == ["Longest: 32 m at 65%. It leaned left until it was stopped."]
 }

@@ -1,7 +1,8 @@
 import json
 import test_tabs { BrowserTab, css, open_tab }
 import ../helpers {
-  birdie, full_round, is_inside, open_box_after, open_game, sign, throw, to_the_green,
+  birdie, full_round, is_inside, open_box_after, open_game, settings, sign, throw, to_the_green,
+  tries_left,
 }
 import ../rules/journal { Journal }
 
@@ -97,4 +98,30 @@ test "on a phone, the charts' figures are at least 12 pixels high, and none is c
   for figure in tab.bounding_boxes(css(".chart text:not(.unknown)")) {
     expect figure.height >= 12.0 and charts.any(chart => is_inside(figure, chart))
   }
+}
+
+test "an ace is named, scored and noted, and Space then opens the lost box" {
+  tab = open_game([])
+  expect tab.texts(css(".caption p")) == ["Drag back from anywhere, and let go to throw."]
+  tab.click("Lilac Wren")
+  tab.type("Aim", "-7")
+  expect settings(tab) == ["7° left", "70%", "flat"]
+  throw(tab)
+  expect tab.texts(css(".result h2, .result p")) == ["Ace!", "1 stroke on a par 3."]
+  expect tab.texts(css(".standing")) == ["−2"]
+  expect tab.texts(css(".page li span")) == ["56 m, in the basket"]
+  tab.press("space")
+  expect tries_left(tab) == "3 tries left"
+}
+
+test "closing the box drops the picked discs and the swing, but no try" {
+  tab = open_box_after(birdie)
+  for button in ["Choose Lemon Rocket", "Choose Blush Bolt"] { tab.click(button) }
+  tab.type("Swing the aim", "20")
+  expect tab.count(css("input:checked")) == 2 and tab.count(css(".laid")) == 1
+  expect tab.texts(css(".swing b")) == ["20° right"]
+
+  for button in ["Close", "Open the lost box"] { tab.click(button) }
+  expect tab.count(css("input:checked")) == 0 and tab.count(css(".laid")) == 0
+  expect tab.texts(css(".swing b")) == ["at the basket"] and tries_left(tab) == "3 tries left"
 }
