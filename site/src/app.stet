@@ -1,6 +1,7 @@
 import notices
 import widgets/dialog
 import widgets/toasts
+import ./focus
 import ./keys
 import ./rules/disc { fill_box }
 import ./rules/physics { fly }
@@ -37,15 +38,15 @@ claim never uses fly except [Sitting.new, Sitting.make]
 
 view Page() {
   <main
-    id="game"
+    id={focus.game_id}
     tabindex="-1"
     class="game light"
-    on.keydown={keys.press(event)}
-    on.mousedown={keys.keep_focus_off_buttons(event)}
+    on.keydown={if not focus.is_borrowed(event) { keys.press(event) }}
+    on.mousedown={focus.hear_press(event)}
     on.pointerdown={sling.watch_for_pinch(event)}
   >
     // Left to itself, the notice of a failed save would lie over the controls.
-    <div role="presentation" class="notices" on.keydown={keys.keep_space(event)}>
+    <div class="notices">
       <notices.Notices/>
       <notices.Notices status/>
     </div>
@@ -61,13 +62,7 @@ view Page() {
       if session.game.is_trade_due() { <HoleResult key={session.lost_box}/> } else { <Mulligan/> }
     </section>
     <Controls/>
-    // A click gives the focus back to the game, so that Space goes on throwing.
-    <div
-      role="presentation"
-      class="notebook"
-      on.keydown={keys.keep_space(event)}
-      on.click={if event.click_count > 0 { Window.focus("game") }}
-    >
+    <div role="presentation" class="notebook" on.click={focus.hear_notebook_click(event)}>
       <h1>"Discs from the Lost Box"</h1>
       <Toolbar/>
       <Bag/>

@@ -1,5 +1,4 @@
 // Playing by the keyboard.
-import browser
 import widgets/shortcuts { Command }
 import ./session
 import ./sling
@@ -32,20 +31,4 @@ pub fn press(event: KeyEvent) {
     :throw => if not event.repeat { session.throw() }
     :never_mind => if session.is_flying { session.finish_flight() } else { sling.cancel() }
   }
-}
-
-// Lets Space press a button that has the focus, and not throw. If that button is removed, the focus
-// falls to the element that has this handler, and there's nothing left to press.
-pub fn keep_space(event: KeyEvent) {
-  if event.key == " " and not event.target_is_self { event.stop_propagation() }
-}
-
-// The mouse never gives a button the focus, or Space would finish a press that was given up.
-pub fn keep_focus_off_buttons(event: PointerEvent) {
-  pressed = browser.event_of(event.handle)?.target?.as<Element>() else return
-  if pressed.closest("button") is none { return }
-  event.prevent_default()
-
-  // Tab may have left it on one. Under a dialog, this does nothing.
-  if session.can_throw { Window.focus("game") }
 }

@@ -31,7 +31,7 @@ pub view Controls() {
       reading={sideways(@release.tilt, "°", "flat")}
       on.set={session.set_release(tilt: value)}
     />
-    <button disabled={not session.can_throw} on.click={session.throw()}>"Throw"</button>
+    <button id="throw" disabled={not session.can_throw} on.click={session.throw()}>"Throw"</button>
   </section>
 }
 

@@ -1,5 +1,4 @@
 // What's written over the canvas.
-import ../keys
 import ../rules/hole { hole_number }
 import ../rules/scores { over_par }
 import ../rules/words { against_par, commentary, meters_to_go, result_of }
@@ -37,7 +36,7 @@ pub view MeadowSign() {
 }
 
 pub view Caption() {
-  <div class="caption" on.keydown={keys.keep_space(event)}>
+  <div class="caption">
     <p role="status">
       if sling.is_taut {
         "Let go to throw at {session.release.power}%."

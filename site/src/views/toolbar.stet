@@ -13,27 +13,17 @@ type Opened = nothing | notebook | scorecard | help
 
 pub view Toolbar() {
   var opened = Opened.nothing
-  var was_clicked = false
 
-  fn open(leaf: Opened, click: PointerEvent) {
-    @opened = leaf
-    @was_clicked = click.click_count > 0
-  }
-
-  // A dialog hands the focus back to its button. After a click, Space should go on throwing.
-  fn close() {
-    @opened = :nothing
-    if @was_clicked { Window.focus("game") }
-  }
+  fn close() { @opened = :nothing }
 
   <div class="toolbar">
-    <button class="ghost small" on.click={open(:notebook, event)}>
+    <button class="ghost small" on.click={@opened = :notebook}>
       <Icon name={icons.notebook}/>"All notes"
     </button>
-    <button class="ghost small" on.click={open(:scorecard, event)}>
+    <button class="ghost small" on.click={@opened = :scorecard}>
       <Icon name={icons.flag}/>"Scores"
     </button>
-    <button class="ghost small" on.click={open(:help, event)}>
+    <button class="ghost small" on.click={@opened = :help}>
       <Icon name={icons.signpost}/>"Help"
     </button>
     <button

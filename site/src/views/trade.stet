@@ -1,6 +1,6 @@
 // The end of a hole: its score, and then the trade.
 import icons { Icon }
-import ../keys
+import ../focus
 import ../rules/disc { DiscId }
 import ../rules/hole { hole_number, holes_per_round }
 import ../rules/physics { Aim }
@@ -18,7 +18,7 @@ pub view HoleResult() {
   live strokes = session.game.strokes
 
   if not session.is_on_meadow {
-    <section class="result" on.keydown={keys.keep_space(event)}>
+    <section class="result">
       <h2>{score_name(@strokes, session.game.hole.par)}</h2>
       <p>"{@strokes.with_noun("stroke", "strokes")} on a par {session.game.hole.par}."</p>
       if hole_number(session.game.hole_index) == holes_per_round {
@@ -49,7 +49,7 @@ view LostBox(on.close) {
   fn try_out(disc: DiscId) {
     @tried = disc
     session.go_to_meadow(disc)
-    Window.focus("game")
+    focus.give_back()
   }
 
   // The box waits unseen, so that it keeps what has been picked.
@@ -136,5 +136,5 @@ fn name_of(disc: DiscId) -> Text { session.game.looks(disc).name() }
 
 fn trade(given: DiscId, taken: DiscId) {
   session.trade(given, taken)
-  Window.focus("game")
+  focus.give_back()
 }
