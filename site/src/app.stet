@@ -6,7 +6,8 @@ import ./keys
 import ./rules/disc { fill_box }
 import ./rules/physics { fly }
 import ./rules/sitting { Sitting }
-import ./saving
+import ./save/saved_game
+import ./save/slot
 import ./session
 import ./sling
 import ./sound
@@ -20,17 +21,21 @@ import ./views/toolbar { Toolbar }
 import ./views/trade { HoleResult }
 
 // The page never starts over without asking.
-claim before session.start_over() { dialog.confirm returned true }
+claim before saved_game.start_over() { dialog.confirm returned true }
 
 // Otherwise, it only takes up a game as it opens, or when another tab has saved one.
-claim never uses Sitting.new except [session.start_over, session.open_saved_game, session.catch_up]
+claim never uses Sitting.new except [
+  saved_game.start_over,
+  saved_game.open_saved_game,
+  saved_game.catch_up,
+]
 
 // It only writes to storage through the code that looks after the save, or to mute the sound.
-claim never uses Storage.set except [saving.save, sound.toggle]
-claim never uses saving.save except [session.save]
+claim never uses Storage.set except [slot.save, sound.toggle]
+claim never uses slot.save except [saved_game.save]
 
 // Every move goes through the code that first makes sure of having the whole game.
-claim never uses Sitting.make except [session.make]
+claim never uses Sitting.make except [saved_game.make]
 
 // It can't deal a box to peek at, or fly a disc in a move that isn't in the journal.
 claim never uses fill_box except [Sitting.new]

@@ -1,29 +1,20 @@
-// The state of play, and all that the controls can do to it.
-import storage
-import widgets/toasts
+// The state of play in this tab, and all that the controls can do to it.
 import ./rules/aiming { first_guess }
 import ./rules/disc { DiscId }
 import ./rules/game { Game, carries_over }
 import ./rules/hole { round_number, tee }
-import ./rules/journal { Journal, Move }
+import ./rules/journal { Move }
 import ./rules/meadow { meadow }
 import ./rules/notes { flights_of, last_throw, most_alike, throw_to_retake, tracing }
 import ./rules/physics { Release, launch_heading }
 import ./rules/scores { scorecard }
-import ./rules/sitting { Sitting, goes_on }
-import ./saving
+import ./save/saved_game { make, show_outcome }
 import ./scene/playback { Playback }
 import ./sound
 
-live other_tabs = storage.watch(saving.journal_key, on.outside_change: _ = catch_up())
-
-// Until the disk has answered, this may be less than the whole game, and mustn't be saved over it.
-pub var is_open = false
-
-var sitting = open_saved_game()
-pub live game = @sitting.shown
-pub var in_hand = last_thrown(@game)
-pub var release = guess_for(@game)
+pub live game = saved_game.sitting.shown
+pub var in_hand = disc_for(@game)
+pub var release = release_for(@game)
 pub var playback: Playback? = none
 
 // A visit to the meadow is for one try of the disc in hand.
@@ -37,7 +28,7 @@ pub live ground = if @is_on_meadow { meadow } else { @game.hole }
 pub live lie = if @is_on_meadow { tee } else { @game.lie }
 
 // This changes with every move, in any tab. A drag belongs to one turn.
-pub live turn = (@sitting.journal.seed, @sitting.journal.moves.size)
+pub live turn = (saved_game.sitting.journal.seed, saved_game.sitting.journal.moves.size)
 
 // These settle which six discs are at the lost box. A choice among them outlasts a try.
 pub live lost_box = (@game.seed, @game.hole_index, @game.bag)
@@ -63,108 +54,27 @@ pub live flights = flights_of(@game.notebook, @in_hand)
 pub live traced = if @can_throw { most_alike(@flights, @release) } else { none }
 pub live traced_path = @traced.map(flight => tracing(flight, @lie.vector(), @heading)) else []
 
-task settle_in {
-  if saving.is_unreadable {
-    warn("Your saved game couldn't be read, so this is a new one.")
-  }
+// Whatever was under way belongs to the game that has gone.
+task follow_the_game {
+  restart on saved_game.times_replaced
 
-  if saving.load() is some(found) { warn_if_cut(found) }
-
-  await saving.wait_for_disk()
-  _ = catch_up()
-  @is_open = true
-
-  // A first visit is saved before any move, so that a reload doesn't deal other discs.
-  if saving.is_empty { save() }
-}
-
-fn warn(text: Str) { toasts.show(text, kind: :warning, duration: 0s) }
-
-fn warn_if_cut(found: Journal) {
-  if @sitting.journal == found { return }
-  warn("Part of your saved game couldn't be played again, so it goes on from before that.")
-}
-
-fn new_journal() -> Journal { Journal { seed: Random.below(1_000_000_000) } }
-
-fn open_saved_game() -> Sitting {
-  claim after saving.load() returned some(found) { identical(result, Sitting(found)) }
-
-  Sitting(saving.load() else new_journal())
-}
-
-fn save() {
-  if not @is_open { panic("a save could take the place of what a crash took") }
-  saving.save(@sitting.journal)
-}
-
-pub fn start_over() {
-  @sitting = Sitting(Journal { ..new_journal(), replaces: @sitting.journal.seed })
-  save()
-  get_ready()
-}
-
-// Returns true if another tab's save has replaced the game.
-fn catch_up() -> Bool {
-  claim before resume(found) { last saving.look_for_news returned saving.News.game(found) }
-
-  news = saving.look_for_news(@is_open)
-  match news {
-    :nothing => {}
-    :first_deal => save()
-    :game(found) => {
-      resume(found)
-      warn_if_cut(found)
-    }
-  }
-
-  news is :game(_)
-}
-
-fn resume(found: Journal) {
-  claim if goes_on(old @sitting.journal, found) { carries_over(old @sitting.shown, @sitting.shown) }
-
-  @sitting.resume(found)
   get_ready()
 }
 
 fn get_ready() {
   @whereabouts = :on_course
   @playback = none
-  @in_hand = last_thrown(@game)
-  @release = guess_for(@game)
+  @in_hand = disc_for(@game)
+  @release = release_for(@game)
 }
 
-// A move is saved before it's shown, so that a reload can't take back a bad throw.
-fn make(move: Move) -> Bool {
-  // A move that comes too soon costs nothing.
-  claim if not old @is_open {
-    not result and Sitting.make never called and save never called
-  }
-
-  if not @is_open {
-    toasts.show("The game is still opening, so that move wasn't made.")
-    return false
-  }
-
-  // A tab that was frozen hasn't heard of other tabs' moves, and would save over them. So it
-  // catches up instead, and drops this move, which was chosen for a game that has moved on.
-  if catch_up() {
-    toasts.show("The game has moved on in another tab, so that move wasn't made.")
-    return false
-  }
-
-  @sitting.make(move) catch _ { return false }
-  save()
-  true
-}
-
-fn last_thrown(current: Game) -> DiscId {
+// The disc that the player threw last, of those that are still in the bag.
+fn disc_for(current: Game) -> DiscId {
   current.notebook.last_where(flight => not flight.is_try and current.bag.has(flight.disc))?.disc
     else current.bag[0]
 }
 
-fn guess_for(current: Game) -> Release {
+fn release_for(current: Game) -> Release {
   throw_to_retake(current)?.release else first_guess(current.hole.to_basket(current.lie).length())
 }
 
@@ -186,7 +96,7 @@ pub fn throw() {
   move: Move = if @is_on_meadow { :try_out(@in_hand, @release) } else { :throw(@in_hand, @release) }
   if not @can_throw or not make(move) { return }
   if @is_on_meadow { @whereabouts = :has_tried }
-  @playback = @sitting.latest_flight().map(flight => Playback { flight })
+  @playback = saved_game.sitting.latest_flight().map(flight => Playback { flight })
   sound.play_release()
 }
 
@@ -200,26 +110,28 @@ pub fn pass_time(seconds: F64) {
 }
 
 pub fn finish_flight() {
-  claim carries_over(old @sitting.shown, @sitting.shown)
-  claim if old @playback is not none { identical(@sitting.shown, old @sitting.latest()) }
+  claim carries_over(old saved_game.sitting.shown, saved_game.sitting.shown)
+  claim if old @playback is not none {
+    identical(saved_game.sitting.shown, old saved_game.sitting.latest())
+  }
 
   if not @is_flying { return }
-  @sitting.show_outcome()
+  show_outcome()
   @playback = none
-  if not @is_on_meadow { @release = guess_for(@game) }
+  if not @is_on_meadow { @release = release_for(@game) }
 }
 
 pub fn take_mulligan() {
   // A throw that's still in the air can't be taken back, and nor can the one before it.
-  claim if old @playback is not none { identical(@sitting, old @sitting) }
+  claim if old @playback is not none { identical(saved_game.sitting, old saved_game.sitting) }
 
   if not @can_take_mulligan or not make(:mulligan) { return }
-  @sitting.show_outcome()
+  show_outcome()
   get_ready()
 }
 
 pub fn go_to_meadow(disc: DiscId) {
-  claim identical(@sitting, old @sitting)
+  claim identical(saved_game.sitting, old saved_game.sitting)
 
   if @is_flying or @game.tries_left == 0 { return }
   @whereabouts = :about_to_try
@@ -228,14 +140,14 @@ pub fn go_to_meadow(disc: DiscId) {
 }
 
 pub fn leave_meadow() {
-  claim identical(@sitting, old @sitting)
+  claim identical(saved_game.sitting, old saved_game.sitting)
 
   if not @is_flying { get_ready() }
 }
 
 pub fn trade(given: DiscId, taken: DiscId) {
   if @is_flying or not make(:trade(given, taken)) { return }
-  @sitting.show_outcome()
+  show_outcome()
   @in_hand = taken
-  @release = guess_for(@game)
+  @release = release_for(@game)
 }

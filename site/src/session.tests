@@ -4,6 +4,7 @@ import ./helpers {
   birdie, full_round, game_after, open_box_after, open_game, settings, sign, trade_of, tries_left,
   try_of,
 }
+import ./rules/journal { Journal }
 import ./rules/words { result_of }
 
 with test_tabs

@@ -15,11 +15,17 @@ pub type Move =
 pub data Journal {
   seed: Int,
   moves: List<Move> = [],
-  // If the player started over, this is the seed of the game that they gave up.
+  // If the player started over, this is the seed of the game that they gave up. All that matters is
+  // whether it's there, but it stays a seed because people's saves have it as one.
   replaces: Int? = none,
 }
 
 pub Journal is Json
+
+pub fn Journal.started_over(self, seed: Int) -> Journal { Journal { seed, replaces: @seed } }
+
+// Nobody has played this box or asked for it, so nothing is lost if another game takes its place.
+pub fn Journal.is_first_deal(self) -> Bool { @moves.is_empty() and @replaces is none }
 
 // The first move that the rules refuse is struck out, along with all that follow it.
 pub fn Journal.replay(edit self) -> Game {

@@ -1,7 +1,7 @@
 import widgets/dialog
 import widgets/shortcuts
 import ../keys
-import ../session
+import ../save/saved_game
 
 pub view Help(on.start_over) {
   action ask_to_start_over() {
@@ -14,8 +14,7 @@ pub view Help(on.start_over) {
       is_destructive: true,
     )
     if not is_sure { return }
-    await until session.is_open
-    session.start_over()
+    await saved_game.start_over()
     await on.start_over()
   }
 

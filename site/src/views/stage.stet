@@ -1,6 +1,7 @@
 // The canvas, and the loop that keeps it moving.
 import browser
 import ../rules/hole { Hole, hole_number }
+import ../save/saved_game
 import ../scene/brush { Brush, Pen }
 import ../scene/camera { Camera, Lens }
 import ../scene/light { light_on }
@@ -29,7 +30,7 @@ fn animate(canvas: HTMLCanvasElement) {
   pen = canvas.get_context("2d") else return
 
   // Painting would hold up each step of the disk's answer, and with it the first move.
-  await until session.is_open
+  await saved_game.wait_until_open()
 
   // Each hole opens with the camera coming down from above the trees.
   var camera = Camera { ..scene_on(session.ground).best_camera(), setback: 40.0, height: 24.0 }

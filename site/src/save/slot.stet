@@ -1,8 +1,8 @@
-// Keeps the journal in the browser, where all tabs share it.
+// The place in the browser's storage where the journal is kept.
 import json
 import page
 import storage
-import ./rules/journal { Journal }
+import ../rules/journal { Journal }
 
 pub const journal_key = "journal"
 
@@ -49,17 +49,13 @@ pub fn save(journal: Journal) {
   @seen = read_save()
 }
 
-// A tab that finds no save deals a new box, unaware of any game that's open in another.
-pub type News = nothing | first_deal | game(Journal)
+// A tab that finds no save makes a first deal, unaware of any game that's open in another.
+pub type News = nothing | first_deal(Journal) | game(Journal)
 
-// What other tabs have saved since this one last looked. One that's still opening has no game of
-// its own to prefer to a first deal.
-pub fn look_for_news(is_open: Bool) -> News {
-  claim if result is :first_deal { is_open }
-
+// What other tabs have saved since this one last looked.
+pub fn look_for_news() -> News {
   before = replace(edit @seen, read_save())
   journal = @seen else return :nothing
   if journal == before { return :nothing }
-  is_unasked = journal.moves.is_empty() and journal.replaces is none
-  if is_open and before is none and is_unasked { :first_deal } else { :game(journal) }
+  if before is none and journal.is_first_deal() { :first_deal(journal) } else { :game(journal) }
 }
