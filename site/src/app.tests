@@ -1,5 +1,6 @@
 import test_tabs { css, open_tab, role, wait }
-import ./helpers { birdie, full_round, open_box_after, open_game, sign, throw }
+import ./helpers { open_box_after, open_game, sign, throw }
+import ./rules/positions { birdie, on_tee }
 
 with test_tabs
 
@@ -88,7 +89,7 @@ test "the notice of a failed save never covers Throw, and Space throws once it's
 }
 
 test "a throw into the pond costs two strokes, and the next is from the water's edge" {
-  tab = open_game(full_round[..6])
+  tab = open_game(on_tee(3))
   expect tab.count(css(".track")) == 0
   tab.type("Power", "50")
   throw(tab)
@@ -102,7 +103,7 @@ test "a throw into the pond costs two strokes, and the next is from the water's 
 }
 
 test "on a phone, the bag and the button that trades are on the screen" {
-  tab = open_game(full_round[..2])
+  tab = open_game(birdie)
   tab.resize(390, 800)
   bag = tab.bounding_box(css(".bag"))
   expect bag.y + bag.height <= 800.0 and not tab.overflows_horizontally(css("html"))
@@ -113,7 +114,7 @@ test "on a phone, the bag and the button that trades are on the screen" {
 
 test "random clicks, keys and reloads leave three discs in the bag" {
   set_time_limit(120s)
-  tab = open_game(full_round[..2])
+  tab = open_game(birdie)
   tab.run_random_steps(40)
   tab.visit("/")
   expect tab.count(css(".bag button")) == 3

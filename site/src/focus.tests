@@ -1,9 +1,10 @@
 // What Space does, and where the focus is, after each way of using the buttons.
 import json
 import test_tabs { css }
-import ./helpers { birdie, give_up_press, open_box_after, open_game, settings, sign, throw }
+import ./helpers { give_up_press, open_box_after, open_game, settings, sign, throw }
 import ./rules/journal { Journal }
 import ./rules/physics { Release }
+import ./rules/positions { birdie, birdie_drive, refused_trade }
 
 with test_tabs
 
@@ -75,7 +76,7 @@ test "Space throws after whatever was done with the mouse" {
   set_time_limit(120s)
 
   // The refused trade brings up a toast to dismiss.
-  tab = open_game([:throw(0, Release { power: 20 }), :trade(1, 2)])
+  tab = open_game([:throw(0, Release { power: 20 }), refused_trade])
   for target in errands[each(0..errands.size)] { tab.click(target) }
   tab.press("space")
   expect tab.is_visible("Skip ahead")
@@ -83,7 +84,7 @@ test "Space throws after whatever was done with the mouse" {
 
 test "Space throws after a press on any button was given up" {
   set_time_limit(120s)
-  tab = open_game([:throw(0, Release { power: 20 }), :trade(1, 2)])
+  tab = open_game([:throw(0, Release { power: 20 }), refused_trade])
   buttons = [
     css(".page li button"), "Dismiss", "Mulligan", "Throw", "Lilac Wren", "All notes", "Scores",
     "Help", "Mute",
@@ -153,8 +154,8 @@ test "Space throws after Try or Trade, wherever the focus was before the lost bo
 }
 
 test "Space throws after a mulligan was refused, and doesn't ask for it again" {
-  tab = open_game(birdie[..1])
-  newer = Journal { seed: 1, moves: [birdie[0], birdie[0]] }
+  tab = open_game([birdie_drive])
+  newer = Journal { seed: 1, moves: [birdie_drive, birdie_drive] }
   tab.store(:unsent, "journal", json.encode(newer), is_heard: false)
   tab.press_in("Mulligan", "space")
   expect sign(tab)[1] == "2" and not tab.is_disabled("Mulligan")

@@ -1,16 +1,16 @@
 // Taking a throw back, on the page.
 import test_tabs { BrowserTab, css, open_blank_tab, open_tab }
-import ./helpers {
-  birdie, full_round, give_up_press, open_game, settings, sign, throw, trade_of, tries_left,
-}
+import ./helpers { give_up_press, open_game, settings, sign, throw, tries_left }
 import ./rules/journal { Move }
 import ./rules/physics { Release }
+import ./rules/positions {
+  birdie, birdie_drive, full_round, on_hole, splash, straight_drive, trade_of,
+}
 
 with test_tabs
 
 const unspent = "1 left this round"
 const spent = "Spent this round"
-const drive = Move.throw(0, Release { power: 70 })
 
 fn caption(tab: BrowserTab) -> List<Text> { tab.texts(css(".caption p")) }
 fn status(tab: BrowserTab) -> Text { tab.texts(css(".mulligan small")).join(" and ") }
@@ -125,14 +125,14 @@ test "a splash can't be taken back, and the player is told why" {
 }
 
 test "a mulligan taken on the first hole is still spent on the ninth" {
-  tab = open_game([drive, :mulligan] + full_round[..28])
+  tab = open_game([straight_drive, :mulligan] + on_hole(9))
   expect tab.has_text(css(".sign h2"), "9") and sign(tab)[1] == "1"
   expect tab.is_disabled("Mulligan") and status(tab) == spent
 }
 
 test "the second round has just one mulligan, whether or not the first's was taken" {
   set_time_limit(120s)
-  opening: List<Move> = if each(true, false) { [drive, :mulligan] } else { [] }
+  opening: List<Move> = if each(true, false) { [straight_drive, :mulligan] } else { [] }
   tab = open_game(opening + full_round)
   expect tab.is_visible("Round 2") and status(tab) == unspent
   throw_at(tab, 0, 20)
@@ -158,9 +158,7 @@ test "the button is on the screen, big enough for a thumb, and covers nothing" {
   (width, height) = each((390, 800), (320, 568), (800, 390), (1280, 800))
 
   // A splash has the longest caption.
-  tab = open_game([
-    if each(true, false) { drive } else { :throw(0, Release { aim: 34, power: 50 }) },
-  ])
+  tab = open_game([each(straight_drive, splash)])
   tab.resize(width, height)
   (button, panel) = (tab.bounding_box("Mulligan"), tab.bounding_box(css(".mulligan")))
   expect button.width >= 44.0 and button.height >= 44.0
@@ -179,7 +177,7 @@ test "after a mulligan, by the mouse or by Space, the keys adjust the throw and 
 }
 
 test "after a press on Mulligan that was given up, Space putts" {
-  tab = open_game(birdie[..1])
+  tab = open_game([birdie_drive])
   if each(false, true) { tab.focus("Mulligan") }
   give_up_press(tab, "Mulligan")
   for key in ["space", "escape"] { tab.press(key) }
@@ -195,7 +193,7 @@ test "after a press on Mulligan that was given up, Space putts" {
 }
 
 test "Tab reaches Mulligan, and Space or Enter presses it, even after a press was given up" {
-  tab = open_game(birdie[..1])
+  tab = open_game([birdie_drive])
   if each(false, true) { give_up_press(tab, "Mulligan") }
   tab.press("tab")
   expect tab.is_focused("Mulligan")

@@ -1,10 +1,11 @@
 import json
 import test_tabs { BrowserTab, css, open_blank_tab, open_tab }
-import ./helpers {
-  birdie, full_round, game_after, open_box_after, open_game, settings, sign, trade_of, tries_left,
-  try_of,
-}
+import ./helpers { open_box_after, open_game, settings, sign, tries_left }
 import ./rules/journal { Journal }
+import ./rules/positions {
+  at_basket, birdie, birdie_drive, full_round, game_after, on_hole, on_tee, refused_trade,
+  straight_drive, trade_of, try_of,
+}
 import ./rules/words { result_of }
 
 with test_tabs
@@ -55,6 +56,7 @@ test "two tabs that take turns, skip and reload keep to one game" {
   set_time_limit(120s)
   tabs = [open_game([]), open_tab("/")]
   tabs[1].set_frame_rate(4)
+  moves = on_hole(3)
   var model = Game(1)
 
   // Over the three runs, each move is followed by each thing that can come after it.
@@ -62,48 +64,48 @@ test "two tabs that take turns, skip and reload keep to one game" {
   for i, tab_index in [0, 1, 1, 0, 0, 1, 0] {
     (tab, afterward) = (tabs[tab_index], Afterward.all[(i + shift) % 3])
     if tab.is_visible("Skip ahead") { tab.click("Skip ahead") }
-    make_on_page(tab, model, full_round[i])
+    make_on_page(tab, model, moves[i])
     if afterward == :reload { tab.reload() }
     if afterward == :skip and tab.is_visible("Skip ahead") { tab.click("Skip ahead") }
 
-    next = game_after(full_round[..=i])
+    next = game_after(moves[..=i])
     for open in tabs {
       expect_shown(open, if open.is_visible("Skip ahead") { model } else { next })
     }
 
-    expect saved_journal(tab) == Journal { seed: 1, moves: full_round[..=i] }
+    expect saved_journal(tab) == Journal { seed: 1, moves: moves[..=i] }
     model = next
   }
 }
 
 test "a tab that missed another's moves catches up, and doesn't save over them" {
-  played = each(0, 2)
-  tab = open_game(full_round[..played])
-  newer = Journal { seed: 1, moves: full_round[..4] }
+  (played, move) = each((on_tee(1), birdie_drive), (birdie, trade_of("Lemon Rocket", "Blush Bolt")))
+  tab = open_game(played)
+  newer = Journal { seed: 1, moves: on_hole(2) }
   save_unheard(tab, newer)
-  make_on_page(tab, game_after(full_round[..played]), full_round[played])
+  make_on_page(tab, game_after(played), move)
   expect saved_journal(tab) == newer
   expect tab.has_text(css(".toast"), "that move wasn't made")
   expect_shown(tab, game_after(newer.moves))
   helpers.throw(tab)
-  expect saved_journal(tab).moves.size == 5
+  expect saved_journal(tab).moves.size == newer.moves.size + 1
 }
 
 test "a save that's erased or spoiled from outside takes nothing from an open tab" {
-  tab = open_game(full_round[..3])
+  tab = open_game(on_tee(2))
   tab.click("Throw")
   tab.store(:unsent, "journal", each(none, some("spoiled")), is_heard: each(true, false))
   if tab.is_visible("Skip ahead") { tab.click("Skip ahead") }
   helpers.throw(tab)
-  expect saved_journal(tab).seed == 1 and saved_journal(tab).moves.size == 5
+  expect saved_journal(tab).seed == 1 and saved_journal(tab).moves.size == on_tee(2).size + 2
 }
 
 test "opening a second tab doesn't throw away a game whose save has gone" {
-  tab = open_game(full_round[..9])
+  tab = open_game(on_tee(4))
   tab.store(:local, "journal", none)
   tab.store(:unsent, "journal", none)
   _ = open_tab("/")
-  expect_shown(tab, game_after(full_round[..9]))
+  expect_shown(tab, game_after(on_tee(4)))
 }
 
 type Mishap = erased | spoiled | never_saved
@@ -132,7 +134,7 @@ fn start_over_in(tab: BrowserTab) {
 }
 
 test "starting over in one tab starts over in another" {
-  (first, second) = (open_game(full_round[..9]), open_tab("/"))
+  (first, second) = (open_game(on_tee(4)), open_tab("/"))
   start_over_in(second)
   expect saved_journal(first).moves.is_empty()
   expect_shown(first, Game(saved_journal(first).seed))
@@ -140,7 +142,7 @@ test "starting over in one tab starts over in another" {
 
 // Two tabs are on hole 2 when the site's data is cleared.
 fn open_two_tabs_and_clear() -> List<BrowserTab> {
-  tabs = [open_game(birdie + [trade_of("Lemon Rocket", "Blush Bolt")]), open_tab("/")]
+  tabs = [open_game(on_tee(2)), open_tab("/")]
   tabs[0].store(:local, "journal", none)
   tabs[0].store(:unsent, "journal", none)
   tabs
@@ -174,7 +176,7 @@ type Asked = another_tab | new_box
 
 test "whenever the save is lost, Start over changes every tab's box, and a new tab changes none" {
   set_time_limit(120s)
-  var tabs: List<BrowserTab> = [open_game(full_round[..3]), open_tab("/")]
+  var tabs: List<BrowserTab> = [open_game(on_tee(2)), open_tab("/")]
   tabs[1].set_frame_rate(4)
   tabs[0].store(:local, "journal", none)
   left_behind = each(none, some("spoiled"))
@@ -203,46 +205,46 @@ test "whenever the save is lost, Start over changes every tab's box, and a new t
 }
 
 test "throws that couldn't be saved are saved with the next one that can" {
-  tab = open_game(full_round[..9])
+  tab = open_game(on_tee(4))
   tab.set_storage_full(true)
   helpers.throw(tab)
   helpers.throw(tab)
   tab.set_storage_full(false)
   helpers.throw(tab)
   tab.reload()
-  expect sign(tab)[1] == "3" and saved_journal(tab).moves.size == 12
+  expect sign(tab)[1] == "3" and saved_journal(tab).moves.size == on_tee(4).size + 3
 }
 
 test "a game is saved again once full storage has been cleared" {
-  tab = open_game(full_round[..9])
+  tab = open_game(on_tee(4))
   tab.set_storage_full(true)
   helpers.throw(tab)
   tab.set_storage_full(false)
   tab.store(:unsent, "journal", none)
   helpers.throw(tab)
-  expect saved_journal(tab).moves.size == 11
+  expect saved_journal(tab).moves.size == on_tee(4).size + 2
 }
 
 test "a tab whose save once failed doesn't save over another's moves" {
-  tab = open_game(full_round[..9])
+  tab = open_game(on_tee(4))
   tab.set_storage_full(true)
   helpers.throw(tab)
   tab.set_storage_full(false)
-  newer = Journal { seed: 1, moves: full_round[..18] }
+  newer = Journal { seed: 1, moves: on_hole(6) }
   tab.store(:unsent, "journal", json.encode(newer))
   tab.click("Throw")
-  expect saved_journal(tab).moves.size == 19
+  expect saved_journal(tab).moves.size == newer.moves.size + 1
 }
 
 test "whatever a tab has missed or failed to save, its moves don't erase another's" {
   set_time_limit(120s)
-  tab = open_game(full_round[..9])
+  tab = open_game(on_tee(4))
   tab.set_storage_full(each(false, true))
   helpers.throw(tab)
   tab.set_storage_full(false)
 
   // The other tab has either played on or started over.
-  newer = each(Journal { seed: 1, moves: full_round[..18] }, Journal { seed: 2 })
+  newer = each(Journal { seed: 1, moves: on_hole(6) }, Journal { seed: 2 })
   tab.store(:unsent, "journal", json.encode(newer), is_heard: each(true, false))
   for _ in 0..2 {
     tab.click("Throw")
@@ -262,20 +264,27 @@ test "a first visit's box lasts through a reload, before any throw" {
 
 // Stet puts back what a crash takes from :unsent, and nothing else. test/crash.py tries real ones.
 test "a throw is saved where it outlasts a crash" {
-  tab = open_game(full_round[..3])
+  tab = open_game(on_tee(2))
   tab.click("Throw")
-  expect saved_journal(tab).moves.size == 4
+  expect saved_journal(tab).moves.size == on_tee(2).size + 1
 }
 
 test "an earlier release's save is taken up, but never over a newer one" {
   tab = open_blank_tab()
-  tab.store(:local, "journal", json.encode(Journal { seed: 1, moves: full_round[..3] }))
+  tab.store(:local, "journal", json.encode(Journal { seed: 1, moves: on_tee(2) }))
   tab.visit("/")
-  expect saved_journal(tab).moves == full_round[..3]
+  expect saved_journal(tab).moves == on_tee(2)
   tab.click("Throw")
   tab.reload()
   expect_shown(tab, game_after(saved_journal(tab).moves))
   expect sign(tab)[1] == "1"
+}
+
+const unreadable = `{"seed":1,"moves":[{"throw":[99,{"power":500}]}]}`
+
+// A save of the whole round, with a move that the rules refuse just after these.
+fn round_refused_after(played: [Move]) -> Text {
+  json.encode(Journal { seed: 1, moves: played + [refused_trade] + full_round[played.size..] })
 }
 
 fn is_kept(tab: BrowserTab, text: Str) -> Bool {
@@ -284,8 +293,7 @@ fn is_kept(tab: BrowserTab, text: Str) -> Bool {
 
 test "the moves after a refused one aren't erased" {
   tab = open_game([])
-  text =
-    json.encode(Journal { seed: 1, moves: full_round[..4] + [Move.trade(1, 2)] + full_round[4..] })
+  text = round_refused_after(on_hole(2))
   tab.store(:unsent, "journal", text)
   helpers.throw(tab)
   expect is_kept(tab, text)
@@ -293,23 +301,19 @@ test "the moves after a refused one aren't erased" {
 
 test "whatever is wrong with a save, the player is told, and its text is kept" {
   set_time_limit(120s)
-  with_refusal = each(none, some(0), some(2), some(full_round.size))
-  text = match with_refusal {
-    none => `{"seed":1,"moves":[{"throw":[99,{"power":500}]}]}`
-    some(at) => {
-      var moves = copy full_round
-      moves.insert(at, :trade(1, 2))
-      json.encode(Journal { seed: 1, moves })
-    }
-  }
-
+  text = each(
+    unreadable,
+    round_refused_after(on_tee(1)),
+    round_refused_after(birdie),
+    round_refused_after(full_round),
+  )
   tab = open_game([])
   tab.store(:unsent, "journal", text, is_heard: false)
   tab.reload()
   expect tab.count(css(".toast")) == 1
   tab.click("Dismiss")
   if tab.is_visible("Open the lost box") {
-    make_on_page(tab, game_after(full_round[..2]), full_round[2])
+    make_on_page(tab, game_after(birdie), trade_of("Lemon Rocket", "Blush Bolt"))
   } else {
     helpers.throw(tab)
   }
@@ -324,13 +328,13 @@ type Unfinished = drag | choice | round_up | visit
 test "nothing that was half done carries into a game that another tab has moved on" {
   set_time_limit(120s)
   (unfinished, played, later) = each(
-    (Unfinished.drag, 0, Journal { seed: 1, moves: full_round[..1] }),
-    (Unfinished.drag, 0, Journal { seed: 2 }),
-    (Unfinished.choice, 2, Journal { seed: 1, moves: full_round[..5] }),
-    (Unfinished.round_up, 31, Journal { seed: 1, moves: full_round[..2] }),
-    (Unfinished.visit, 2, Journal { seed: 1, moves: full_round[..5] }),
+    (Unfinished.drag, on_tee(1), Journal { seed: 1, moves: [birdie_drive] }),
+    (Unfinished.drag, on_tee(1), Journal { seed: 2 }),
+    (Unfinished.choice, birdie, Journal { seed: 1, moves: at_basket(2) }),
+    (Unfinished.round_up, at_basket(9), Journal { seed: 1, moves: birdie }),
+    (Unfinished.visit, birdie, Journal { seed: 1, moves: at_basket(2) }),
   )
-  tab = open_game(full_round[..played])
+  tab = open_game(played)
   match unfinished {
     :drag => {
       tab.point_at(css("canvas"), 400.0, 200.0)
@@ -349,7 +353,8 @@ test "nothing that was half done carries into a game that another tab has moved 
 
 test "two tabs on the meadow can't both have the last try" {
   set_time_limit(120s)
-  first = open_box_after(birdie + [try_of("Sky Turtle"), try_of("Sky Turtle")])
+  played = birdie + List.filled(2, try_of("Sky Turtle"))
+  first = open_box_after(played)
   first.click("Choose Cherry Fish")
   first.click("Try Blush Bolt")
   second = open_tab("/")
@@ -358,7 +363,7 @@ test "two tabs on the meadow can't both have the last try" {
 
   expect tries_left(first) == "0 tries left" and first.is_disabled("Try Blush Bolt")
   expect first.is_checked("Choose Cherry Fish")
-  expect saved_journal(first).moves[4..] == [try_of("Toffee Crown")]
+  expect saved_journal(first).moves == played + [try_of("Toffee Crown")]
 }
 
 test "a tab that missed another's tries doesn't get them back" {
@@ -372,7 +377,7 @@ test "a tab that missed another's tries doesn't get them back" {
 }
 
 test "two tabs can't both have the mulligan" {
-  first = open_game(full_round[..1])
+  first = open_game([birdie_drive])
   second = open_tab("/")
   expect not first.is_disabled("Mulligan")
   second.click("Mulligan")
@@ -382,10 +387,9 @@ test "two tabs can't both have the mulligan" {
 }
 
 test "a tab that missed another's moves gets no second mulligan, and takes back no unseen throw" {
-  drive = full_round[0]
-  missed: List<Move> = if each(true, false) { [:mulligan, drive] } else { [drive] }
-  tab = open_game([drive])
-  newer = Journal { seed: 1, moves: [drive] + missed }
+  missed: List<Move> = if each(true, false) { [:mulligan, birdie_drive] } else { [birdie_drive] }
+  tab = open_game([birdie_drive])
+  newer = Journal { seed: 1, moves: [birdie_drive] + missed }
   save_unheard(tab, newer)
   tab.click("Mulligan")
   expect saved_journal(tab) == newer and tab.has_text(css(".toast"), "that move wasn't made")
@@ -406,7 +410,7 @@ test "starting over while a try is in the air leaves nothing of the meadow" {
   expect tab.count(css("dialog, .sketch")) == 0 and tab.is_visible("1 left this round")
   expect settings(tab) == ["at the basket", "70%", "flat"]
   tab.press("space")
-  expect saved_journal(tab).moves == [Move.throw(0, Release { power: 70 })]
+  expect saved_journal(tab).moves == [straight_drive]
 }
 
 test "a save that was started over opens like any other, and goes on saying so" {

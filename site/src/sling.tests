@@ -1,5 +1,6 @@
 import test_tabs { BrowserTab, css }
-import ./helpers { birdie, open_box_after, open_game, settings, sign, tries_left }
+import ./helpers { open_box_after, open_game, settings, sign, tries_left }
+import ./rules/positions { birdie, birdie_drive }
 
 with test_tabs
 
@@ -101,7 +102,7 @@ const landings: List<(Text, F64, F64)> = [
 
 test "wherever two fingers land, and whichever lifts first, they spend and change nothing" {
   set_time_limit(120s)
-  tab = open_game(birdie[..1])
+  tab = open_game([birdie_drive])
   tab.resize(390, 600)
   before = tab.screen()
   (first, second) = (landings[each(0..landings.size)], landings[0])

@@ -1,8 +1,9 @@
 // Going to the meadow, throwing there and coming back.
 import test_tabs { BrowserTab, css, wait }
-import ./helpers { birdie, open_box_after, open_game, settings, sign, throw, tries_left, try_of }
+import ./helpers { open_box_after, settings, sign, throw, tries_left }
 import ./rules/journal { Move }
 import ./rules/physics { Release }
+import ./rules/positions { birdie, par_with_a_splash, try_of }
 
 with test_tabs
 
@@ -61,10 +62,7 @@ test "a reload doesn't give back the last try, though it's still in the air" {
 }
 
 test "two throws and a penalty earn two tries" {
-  tab = open_box_after([
-    Move.throw(0, Release { aim: 34, power: 50 }),
-    :throw(0, Release { aim: 13, power: 54 }),
-  ])
+  tab = open_box_after(par_with_a_splash)
   expect tries_left(tab) == "2 tries left"
 }
 

@@ -1,4 +1,8 @@
 import ./caddie { hole_out }
+import ./journal { play }
+import ./positions {
+  birdie, birdie_drive, birdie_putt, game_after, par_with_a_splash, splash, straight_drive,
+}
 import ./words { commentary, result_of }
 
 test "a throw moves the lie, costs a stroke and goes in the notebook" {
@@ -76,16 +80,8 @@ test "a whole round can be played in about par, and the next begins with the sam
   expect game.hole.name == "First Light" and game.notebook.size >= 20
 }
 
-// The first hole in two, after which Blush Bolt, Toffee Crown and Sky Turtle are on offer.
-fn after_birdie() -> Game {
-  var game = Game(1)
-  game.throw(0, Release { aim: 20, power: 70 })
-  game.throw(0, Release { power: 6 })
-  game
-}
-
 test "a birdie earns three tries, of any disc in the bag or on offer" {
-  var game = after_birdie()
+  var game = game_after(birdie)
   expect game.tries_left == 3
   game.try_out(game.offers[1], Release { power: 80 })
   game.try_out(1, Release { power: 100, tilt: -10 })
@@ -95,13 +91,11 @@ test "a birdie earns three tries, of any disc in the bag or on offer" {
     == ["65 m, ended 3 m left", "82 m, ended 12 m left", "55 m, ended 16 m left"]
   expect game.try_out(0, Release { power: 80 }) fails Refusal.no_tries_left
   expect game.throw(0, Release { power: 80 }) fails Refusal.trade_is_due
-  expect game.scores == [2] and game.bag == [0, 1, 2] and game.offers == after_birdie().offers
+  expect game.scores == [2] and game.bag == [0, 1, 2] and game.offers == game_after(birdie).offers
 }
 
 test "a penalty counts against the third try" {
-  var game = Game(1)
-  game.throw(0, Release { aim: 34, power: 50 })
-  game.throw(0, Release { aim: 13, power: 54 })
+  game = game_after(par_with_a_splash)
   expect game.notebook.map(flight => flight.end().touch) == [:water, :basket]
   expect game.strokes == 3 and game.tries_left == 2
 }
@@ -109,7 +103,7 @@ test "a penalty counts against the third try" {
 test "there are no tries away from the lost box, or of a disc that isn't there" {
   var game = Game(1)
   expect game.try_out(0, Release { power: 80 }) fails Refusal.no_tries_left
-  game = after_birdie()
+  game = game_after(birdie)
   expect game.try_out(3, Release { power: 80 }) fails Refusal.not_at_box
   game.trade(0, game.offers[0])
   expect game.try_out(1, Release { power: 80 }) fails Refusal.no_tries_left
@@ -146,21 +140,19 @@ test "a round with tries goes just as one without, and unused ones lapse" {
 }
 
 test "a mulligan takes back a throw's stroke and lie, and the hole scores without it" {
-  var game = Game(1)
-  game.throw(0, Release { power: 70 })
+  var game = game_after([straight_drive])
   noted = copy game.notebook
   game.take_mulligan()
   expect game.strokes == 0 and game.lie == tee and game.notebook == noted
 
-  game.throw(0, Release { aim: 20, power: 70 })
+  play(edit game, birdie_drive)
   expect game.take_mulligan() fails Refusal.no_mulligan
-  game.throw(0, Release { power: 6 })
+  play(edit game, birdie_putt)
   expect game.scores == [2] and game.tries_left == 3 and game.notebook.size == 3
 }
 
 test "a mulligan takes back only the latest throw" {
-  var game = Game(1)
-  game.throw(0, Release { aim: 20, power: 70 })
+  var game = game_after([birdie_drive])
   after_drive = game.lie
   game.throw(0, Release { aim: 40, power: 20 })
   game.take_mulligan()
@@ -171,7 +163,7 @@ test "a mulligan takes back only the latest throw" {
 test "there's no mulligan on a tee, for a throw that went in, or for a try" {
   var game = Game(1)
   expect game.take_mulligan() fails Refusal.no_mulligan
-  game = after_birdie()
+  game = game_after(birdie)
   expect game.take_mulligan() fails Refusal.no_mulligan
   game.try_out(0, Release { power: 80 })
   expect game.take_mulligan() fails Refusal.no_mulligan
@@ -181,8 +173,7 @@ test "there's no mulligan on a tee, for a throw that went in, or for a try" {
 }
 
 test "a throw into water stands, and taking back the next one leaves its penalty" {
-  var game = Game(1)
-  game.throw(0, Release { aim: 34, power: 50 })
+  var game = game_after([splash])
   shore = game.lie
   expect game.take_mulligan() fails Refusal.no_mulligan
   expect game.strokes == 2 and not game.is_mulligan_spent()

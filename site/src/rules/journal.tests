@@ -1,3 +1,5 @@
+import ./positions { straight_drive }
+
 test "replaying throws gives the same game as making them" (releases: List<Release>) {
   var game = Game(5), journal = Journal { seed: 5 }
   for i, release in releases {
@@ -19,20 +21,20 @@ test "a journal is cut short at a move that breaks the rules" {
 
 test "a save keeps its tries, and can't be given more than the basket earned" {
   tried = `{"try_out":[1,{"aim":0,"power":80,"tilt":0}]}`
-  birdie = `{"throw":[0,{"aim":20,"power":70,"tilt":0}]},{"throw":[0,{"aim":0,"power":6,"tilt":0}]}`
+  holed = `{"throw":[0,{"aim":20,"power":70,"tilt":0}]},{"throw":[0,{"aim":0,"power":6,"tilt":0}]}`
   count = each(0..=4)
   var journal =
-    json.decode<Journal>(`{"seed":1,"moves":[` + birdie + ",{tried}".repeat(count) + "]}")
+    json.decode<Journal>(`{"seed":1,"moves":[` + holed + ",{tried}".repeat(count) + "]}")
   game = journal.replay()
   expect journal.moves.size == game.notebook.size == 2 + min(count, 3)
   expect game.tries_left == 3 - min(count, 3)
 }
 
 test "a save keeps its mulligan, and can't be given a second in the round" {
-  drive = Move.throw(0, Release { power: 70 })
-  text = json.encode(Journal { seed: 1, moves: [drive, :mulligan, drive, :mulligan] })
+  text =
+    json.encode(Journal { seed: 1, moves: [straight_drive, :mulligan, straight_drive, :mulligan] })
   var journal = json.decode<Journal>(text)
   game = journal.replay()
-  expect journal.moves == [drive, :mulligan, drive]
+  expect journal.moves == [straight_drive, :mulligan, straight_drive]
   expect game.strokes == 1 and game.is_mulligan_spent()
 }

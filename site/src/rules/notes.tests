@@ -1,17 +1,16 @@
-import ./disc { Qualities }
+import ./fixtures { open_field, steady }
 import ./geometry { Spot, at }
 import ./hole { Hole, tee }
+import ./journal { play }
 import ./layouts { Layout }
+import ./positions { birdie, birdie_drive, birdie_putt, game_after }
 import ./tree { Tree }
 import ./water { Pool }
 import ./words { commentary, summary }
 
-const steady = Qualities { cruise: 15.0, drag: 0.015, stall: 11.5, turn: 0.18, fade: -0.45 }
-
-const meadow =
-  Hole.without_woods(Layout { name: "Meadow", par: 3, bends: [at(0.0, 500.0)], half_width: 50.0 })
-
-fn thrown(release: Release, from: Spot = tee) -> Flight { Flight(0, steady, meadow, from, release) }
+fn thrown(release: Release, from: Spot = tee) -> Flight {
+  Flight(0, steady, Hole.without_woods(open_field), from, release)
+}
 
 test "a tracing lies where the same throw would really go from there" (release: Release) {
   earlier = thrown(Release { ..release, aim: 7 })
@@ -146,9 +145,7 @@ test "a summary tells of the curve that the throw has on open grass, or says tha
 }
 
 test "tries are left out of a hole's throws, and of the word on its last one" {
-  var game = Game(1)
-  game.throw(0, Release { aim: 20, power: 70 })
-  game.throw(0, Release { power: 6 })
+  var game = game_after(birdie)
   for _ in 0..each(1..=3) { game.try_out(1, Release { power: 80 }) }
   expect flights_on_hole(game) == game.notebook[..2] and commentary(game) == "In the basket!"
 
@@ -160,7 +157,7 @@ test "tries are left out of a hole's throws, and of the word on its last one" {
 
 test "a throw that was taken back leaves its hole's throws, though its twin stays" {
   var game = Game(1)
-  for _ in 0..each(1, 2) { game.throw(0, Release { aim: 20, power: 70 }) }
+  for _ in 0..each(1, 2) { play(edit game, birdie_drive) }
   before = copy game.notebook[..game.notebook.size - 1]
   game.take_mulligan()
   expect flights_on_hole(game) == before and commentary(game) == "Mulligan. Throw again."
@@ -172,11 +169,10 @@ test "a throw that was taken back leaves its hole's throws, though its twin stay
 }
 
 test "a mulligan leaves the right throws at the lost box, and on the next hole" {
-  var game = Game(1)
-  game.throw(0, Release { aim: 20, power: 70 })
+  var game = game_after([birdie_drive])
   game.throw(0, Release { aim: 40, power: 20 })
   game.take_mulligan()
-  game.throw(0, Release { power: 6 })
+  play(edit game, birdie_putt)
   game.try_out(1, Release { power: 80 })
   expect flights_on_hole(game).map(flight => flight.release.power) == [70, 6]
 

@@ -1,20 +1,23 @@
 import ./game { Refusal }
-import ./physics { Release }
-
-const drive = Move.throw(0, Release { power: 70 })
+import ./positions { straight_drive }
 
 test "a move is in the journal at once, and in the notebook only when it's shown" {
   var sitting = Sitting(Journal { seed: 1 })
-  sitting.make(drive)
+  sitting.make(straight_drive)
   expect sitting.make(:trade(0, 9)) fails Refusal.no_trade_is_due
-  expect sitting.journal.moves == [drive] and sitting.shown.notebook.is_empty()
+  expect sitting.journal.moves == [straight_drive] and sitting.shown.notebook.is_empty()
   sitting.show_outcome()
   expect sitting.shown.notebook.size == 1 and sitting.shown == Sitting(sitting.journal).shown
 }
 
 test "another tab's journal is taken up as far as it keeps the rules" {
   var sitting = Sitting(Journal { seed: 1 })
-  sitting.make(drive)
-  sitting.resume(Journal { seed: 1, moves: [drive, drive, :trade(0, 1), drive] })
-  expect sitting.journal.moves == [drive, drive] and sitting.shown.notebook.size == 2
+  sitting.make(straight_drive)
+  sitting.resume(Journal {
+    seed: 1,
+    moves: [straight_drive, straight_drive, :trade(0, 1), straight_drive],
+  })
+
+  expect sitting.journal.moves == [straight_drive, straight_drive]
+    and sitting.shown.notebook.size == 2
 }

@@ -1,8 +1,7 @@
-import ../rules/disc { Qualities }
+import ../rules/fixtures { steady }
 import ../rules/hole { Hole, tee }
 import ../rules/physics { Release, Touch }
 
-const steady = Qualities { cruise: 15.0, drag: 0.015, stall: 11.5, turn: 0.18, fade: -0.45 }
 const heron_pond = Hole(1, 2)
 
 fn thrown(release: Release) -> Flight { Flight(0, steady, heron_pond, tee, release) }

@@ -1,11 +1,10 @@
 import test_tabs { BrowserTab, css, wait }
-import ../helpers {
-  birdie, disc_named, full_round, game_after, is_inside, open_box_after, open_game, throw,
-}
+import ../helpers { is_inside, open_box_after, open_game, throw }
 import ../rules/game { Game }
 import ../rules/journal { Move }
 import ../rules/notes { sketch }
 import ../rules/physics { Release }
+import ../rules/positions { at_basket, birdie, disc_named, full_round, game_after }
 import ./disc_page { svg_points }
 
 with test_tabs
@@ -25,7 +24,7 @@ fn expect_card(tab: BrowserTab, card: Str, game: Game, disc: DiscId) {
 }
 
 test "each card in the lost box tells of its own disc, even one that was traded away" {
-  (tab, game) = (open_game(full_round[..26]), game_after(full_round[..26]))
+  (tab, game) = (open_game(at_basket(8)), game_after(at_basket(8)))
   tab.click("Open the lost box")
   for i in 0..3 {
     expect_card(tab, ".given .pocket:nth-child({i + 1})", game, game.bag[i])

@@ -1,12 +1,14 @@
 import random
 import test_tabs { BrowserTab, css }
-import ../helpers { full_round, game_after, open_game }
+import ../helpers { open_game }
 import ../rules/disc { fill_box }
+import ../rules/fixtures { open_field }
 import ../rules/geometry { at }
 import ../rules/hole { Hole, tee }
 import ../rules/journal { Move }
 import ../rules/layouts { Layout }
 import ../rules/physics { Release }
+import ../rules/positions { game_after, on_hole }
 import ../rules/tree { Tree }
 
 with test_tabs
@@ -26,7 +28,7 @@ fn fits(flight: Flight, box: [F64]) -> Bool {
 }
 
 test "a drive that bounces back past the player stays on the chart" {
-  moves = full_round[..29] + [Move.throw(2, Release { aim: -46, power: 100 })]
+  moves = on_hole(9, throws: 2) + [Move.throw(2, Release { aim: -46, power: 100 })]
   flight = game_after(moves).notebook.last() else panic("it was thrown")
   expect sketch(flight).any(point => point.y < -5.0)
   expect fits(flight, view_box(open_game(moves)))
@@ -35,11 +37,10 @@ test "a drive that bounces back past the player stays on the chart" {
 test "the longest, the widest and the hardest rebounds of every disc stay on the chart" {
   set_time_limit(120s)
   box = view_box(open_game([]))
-  meadow = Layout { name: "Meadow", par: 3, bends: [at(0.0, 500.0)], half_width: 50.0 }
-  var holes: List<Hole> = [Hole.without_woods(meadow)]
+  var holes: List<Hole> = [Hole.without_woods(open_field)]
   for meters in [0.5, 1.0, 1.5, 2.0, 3.0] {
     oak = Tree { place: at(0.0, meters), species: :oak, height: 12.0 }
-    holes.push(Hole.without_woods(Layout { ..meadow, sentries: [oak] }))
+    holes.push(Hole.without_woods(Layout { ..open_field, sentries: [oak] }))
   }
 
   for seed in 0..4 {

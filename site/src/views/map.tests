@@ -1,6 +1,7 @@
 import test_tabs { css }
-import ../helpers { full_round, open_game, throw }
+import ../helpers { open_game, throw }
 import ../rules/physics { Release }
+import ../rules/positions { on_tee }
 
 with test_tabs
 
@@ -24,7 +25,7 @@ test "a click on the map aims there" {
 }
 
 test "the map has each of Heron Pond's pools, in its place and at its size" {
-  tab = open_game(full_round[..6])
+  tab = open_game(on_tee(3))
   pools = List.filled_by(tab.count(css(".water")), i => {
     pool = css(".water:nth-of-type({i + 1})")
     ["cx", "cy", "r"].map(name => tab.attribute(pool, name) else "").join(" ")

@@ -1,11 +1,10 @@
 import test_tabs { BrowserTab, css }
-import ../helpers {
-  birdie, full_round, game_after, open_box_after, open_game, throw, tries_left, try_of,
-}
+import ../helpers { open_box_after, open_game, throw, tries_left }
 import ../rules/caddie { best_throw }
 import ../rules/geometry { Vector, at }
 import ../rules/journal { Move }
 import ../rules/physics { Release }
+import ../rules/positions { at_basket, birdie, full_round, game_after, par_with_a_splash, try_of }
 
 with test_tabs
 
@@ -79,8 +78,7 @@ test "the picked discs' clear flights are laid from the next tee, and swing toge
 }
 
 test "flights that met the water or the basket aren't laid, and nor are other discs'" {
-  moves = [Move.throw(0, Release { aim: 34, power: 50 }), :throw(0, Release { aim: 13, power: 54 })]
-  tab = open_box_after(moves + [try_of("Cherry Fish"), try_of("Sky Turtle")])
+  tab = open_box_after(par_with_a_splash + [try_of("Cherry Fish"), try_of("Sky Turtle")])
   tab.click("Choose Lemon Rocket")
   tab.click("Choose Blush Bolt")
   expect paths(tab).is_empty()
@@ -109,7 +107,7 @@ test "the aim swings by a drag or by keys, as far as 90° either way" {
 }
 
 test "a flight that's longer than the hole fits on its map" {
-  tab = open_game(full_round[..full_round.size - 1] + [Move.try_out(9, Release { power: 100 })])
+  tab = open_game(at_basket(9) + [Move.try_out(9, Release { power: 100 })])
   for button in ["Add up the round", css("dialog .primary"), "Choose Blush Bolt"] {
     tab.click(button)
   }
@@ -141,7 +139,7 @@ fn into_round_two() -> List<Move> {
 test "after the ninth basket and in a later round, the hole shown is the very one that's played" {
   set_time_limit(120s)
   is_ninth = each(true, false)
-  tab = open_game(if is_ninth { full_round[..full_round.size - 1] } else { into_round_two() })
+  tab = open_game(if is_ninth { at_basket(9) } else { into_round_two() })
   tab.click(css(".result button"))
   if is_ninth { tab.click(css("dialog .primary")) }
   expect heading_of(tab)

@@ -1,6 +1,8 @@
 import test_tabs { css }
-import ../helpers { birdie, full_round, open_game, sign, throw, trade_of, try_of }
+import ../helpers { open_game, sign, throw }
+import ../rules/journal { Move }
 import ../rules/physics { Release }
+import ../rules/positions { birdie, on_tee, to_the_green, trade_of, try_of }
 
 with test_tabs
 
@@ -24,11 +26,7 @@ test "a flight is noted once it has landed, and only on its own disc's page" {
 }
 
 test "picking a throw from the notebook sets its power and tilt, and traces it" {
-  tab = open_game([
-    :throw(0, Release { power: 70 }),
-    :throw(0, Release { power: 35, tilt: 20 }),
-    :throw(0, Release { power: 100 }),
-  ])
+  tab = open_game(to_the_green + [Move.throw(0, Release { power: 100 })])
   expect tab.is_visible("Too hard! The chains spat it out. It went 4 m.")
   tab.type("Aim", "-5")
   tab.click(css(".page li:nth-child(2) button"))
@@ -42,7 +40,7 @@ test "picking a throw from the notebook sets its power and tilt, and traces it" 
 }
 
 test "a throw that the basket stopped is listed, but isn't traced" {
-  tab = open_game(full_round[..27])
+  tab = open_game(on_tee(9))
   tab.click("Blush Bolt")
   tab.click(css(".page li:first-child button"))
   expect tab.texts(css(".page li:first-child")) == ["40%, flat 17 m, in the basket"]

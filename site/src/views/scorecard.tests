@@ -1,10 +1,11 @@
 import test_tabs { css }
-import ../helpers { full_round, open_game }
+import ../helpers { open_game }
+import ../rules/positions { at_basket }
 
 with test_tabs
 
 test "the ninth basket brings the scorecard, and one more trade starts the next round" {
-  tab = open_game(full_round[..full_round.size - 1])
+  tab = open_game(at_basket(9))
   expect tab.texts(css(".standing")) == ["−8"]
   tab.click("Add up the round")
   expect tab.texts(css("td b")) == ["2", "2", "2", "3", "3", "3", "2", "2", "4"]

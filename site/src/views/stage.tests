@@ -1,12 +1,13 @@
 // These take places from the rules, and look at what the canvas has there.
 import math { tau }
 import test_tabs { BrowserTab, TestColor, css, wait }
-import ../helpers { birdie, full_round, game_after, open_box_after, open_game }
+import ../helpers { open_box_after, open_game }
 import ../rules/game { Game }
 import ../rules/geometry { Vector, at, to_meters, toward }
 import ../rules/journal { Move }
 import ../rules/meadow { meadow }
 import ../rules/physics { Release }
+import ../rules/positions { birdie, game_after, on_tee }
 import ../rules/water { is_wet }
 
 with test_tabs
@@ -77,8 +78,8 @@ test "the canvas has water just where a throw would cost a penalty stroke" {
   set_time_limit(120s)
 
   // These stand near the water at First Light, Heron Pond, Otter's Bend, Castaway and Homeward.
-  (played, power) = each((0, 30), (6, 50), (17, 60), (24, 50), (27, 90))
-  moves = full_round[..played] + [Move.throw(1, Release { power })]
+  (hole, power) = each((1, 30), (3, 50), (6, 60), (8, 50), (9, 90))
+  moves = on_tee(hole) + [Move.throw(1, Release { power })]
   (tab, game) = (open_game(moves), game_after(moves))
   wait(settling_time)
   lens = lens_of(tab, camera_for(game))

@@ -1,10 +1,11 @@
 import test_tabs { css }
-import ../helpers { birdie, full_round, open_game, sign, trade_of, try_of }
+import ../helpers { open_game, sign }
+import ../rules/positions { birdie, on_hole, trade_of, try_of }
 
 with test_tabs
 
 test "the notebook keeps the pages of discs that were traded away" {
-  tab = open_game(full_round[..4])
+  tab = open_game(on_hole(2))
   tab.click("All notes")
   expect tab.is_visible("You've thrown 2 of the box's 16 discs.")
   expect tab.texts(css("dialog li b")) == ["Lemon Rocket", "Blush Bolt"]
@@ -13,7 +14,7 @@ test "the notebook keeps the pages of discs that were traded away" {
 }
 
 test "the scorecard counts only finished holes, and keys do nothing behind it" {
-  tab = open_game(full_round[..4])
+  tab = open_game(on_hole(2))
   tab.click("Scores")
   expect tab.texts(css(".scorecard dd")) == ["2", "−1"]
   tab.press("left")
@@ -22,7 +23,7 @@ test "the scorecard counts only finished holes, and keys do nothing behind it" {
 }
 
 test "starting over asks first, and lasts through a reload" {
-  tab = open_game(full_round[..4])
+  tab = open_game(on_hole(2))
   tab.click("Help")
   tab.click("Start over with a new box")
   tab.click("Cancel")

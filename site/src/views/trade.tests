@@ -1,10 +1,8 @@
 import json
 import test_tabs { BrowserTab, css, open_tab }
-import ../helpers {
-  birdie, full_round, is_inside, open_box_after, open_game, settings, sign, throw, to_the_green,
-  tries_left,
-}
+import ../helpers { is_inside, open_box_after, open_game, settings, sign, throw, tries_left }
 import ../rules/journal { Journal }
+import ../rules/positions { at_basket, birdie, to_the_green }
 
 with test_tabs
 
@@ -51,12 +49,12 @@ test "a trade in another tab closes this one's box" {
 }
 
 test "a tab that catches up to a later basket doesn't offer the old trade" {
-  tab = open_game(full_round[..2])
+  tab = open_game(birdie)
   for button in ["Open the lost box", "Choose Lemon Rocket", "Choose Blush Bolt"] {
     tab.click(button)
   }
 
-  later = Journal { seed: 1, moves: full_round[..5] }
+  later = Journal { seed: 1, moves: at_basket(2) }
   tab.store(:unsent, "journal", json.encode(later), is_heard: false)
   tab.click("Trade Lemon Rocket for Blush Bolt")
   expect not tab.is_visible("Trade Lemon Rocket for Blush Bolt")
