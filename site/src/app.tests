@@ -1,5 +1,5 @@
 import test_tabs { css, open_tab, role, wait }
-import ./helpers { open_box_after, open_game, sign, throw }
+import ./helpers { canvas, open_another_tab, open_box_after, open_game, sign, throw }
 import ./rules/positions { birdie, on_tee }
 
 with test_tabs
@@ -7,8 +7,8 @@ with test_tabs
 test "the first hole has sky above and grass below" {
   tab = open_tab("/")
   wait(1s)
-  sky = tab.color_at(css("canvas"), 560.0, 5.0)
-  grass = tab.color_at(css("canvas"), 400.0, 450.0)
+  sky = tab.color_at(canvas, 560.0, 5.0)
+  grass = tab.color_at(canvas, 400.0, 450.0)
   expect sky.b > sky.r and grass.g > grass.r > grass.b
 }
 
@@ -31,7 +31,7 @@ test "a reload in mid-flight doesn't take the throw back" {
 
 test "two tabs share one game, even when one throws while the other's disc is in the air" {
   first = open_game([])
-  second = open_tab("/")
+  second = open_another_tab()
   first.click("Throw")
   throw(second)
   expect sign(second)[1] == "2" and sign(first) == sign(second)
@@ -105,8 +105,8 @@ test "a throw into the pond costs two strokes, and the next is from the water's 
 test "on a phone, the bag and the button that trades are on the screen" {
   tab = open_game(birdie)
   tab.resize(390, 800)
-  bag = tab.bounding_box(css(".bag"))
-  expect bag.y + bag.height <= 800.0 and not tab.overflows_horizontally(css("html"))
+  discs = tab.bounding_box(css(".bag"))
+  expect discs.y + discs.height <= 800.0 and not tab.overflows_horizontally(css("html"))
   tab.click("Open the lost box")
   button = tab.bounding_box(css("dialog footer button"))
   expect button.y + button.height <= 800.0

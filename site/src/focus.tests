@@ -1,7 +1,8 @@
 // What Space does, and where the focus is, after each way of using the buttons.
-import json
 import test_tabs { css }
-import ./helpers { give_up_press, open_box_after, open_game, settings, sign, throw }
+import ./helpers {
+  choose, give_up_press, open_box_after, open_game, save_from_elsewhere, settings, sign, throw,
+}
 import ./rules/journal { Journal }
 import ./rules/physics { Release }
 import ./rules/positions { birdie, birdie_drive, refused_trade }
@@ -100,7 +101,7 @@ test "Space throws after a press on any button was given up" {
 
 test "at the lost box, Space doesn't finish a press that was given up" {
   tab = open_box_after(birdie)
-  for button in ["Choose Lemon Rocket", "Choose Blush Bolt"] { tab.click(button) }
+  choose(tab, "Lemon Rocket", "Blush Bolt")
   before = tab.screen()
   for button in ["Try Sky Turtle", "Trade Lemon Rocket for Blush Bolt"] {
     give_up_press(tab, button, onto: css(".contents > p"))
@@ -144,10 +145,8 @@ test "at the basket, Space still opens the lost box after a press was given up" 
 test "Space throws after Try or Trade, wherever the focus was before the lost box opened" {
   tab = open_game(birdie)
   tab.focus("Mute")
-  for button in ["Open the lost box", "Choose Lemon Rocket", "Choose Blush Bolt"] {
-    tab.click(button)
-  }
-
+  tab.click("Open the lost box")
+  choose(tab, "Lemon Rocket", "Blush Bolt")
   tab.press_in(each("Try Sky Turtle", "Trade Lemon Rocket for Blush Bolt"), "space")
   tab.press("space")
   expect tab.is_visible("Skip ahead")
@@ -156,7 +155,7 @@ test "Space throws after Try or Trade, wherever the focus was before the lost bo
 test "Space throws after a mulligan was refused, and doesn't ask for it again" {
   tab = open_game([birdie_drive])
   newer = Journal { seed: 1, moves: [birdie_drive, birdie_drive] }
-  tab.store(:unsent, "journal", json.encode(newer), is_heard: false)
+  save_from_elsewhere(tab, newer, is_heard: false)
   tab.press_in("Mulligan", "space")
   expect sign(tab)[1] == "2" and not tab.is_disabled("Mulligan")
   tab.press("space")

@@ -1,10 +1,13 @@
 // Taking a throw back, on the page.
-import test_tabs { BrowserTab, css, open_blank_tab, open_tab }
-import ./helpers { give_up_press, open_game, settings, sign, throw, tries_left }
+import test_tabs { BrowserTab, css }
+import ./helpers {
+  caption, click_each, give_up_press, make_trade, open_another_tab, open_game, reload_with_save,
+  set_up, settings, sign, throw, throw_at, throw_like, tries_left,
+}
 import ./rules/journal { Move }
 import ./rules/physics { Release }
 import ./rules/positions {
-  birdie, birdie_drive, full_round, on_hole, splash, straight_drive, trade_of,
+  birdie, birdie_drive, birdie_putt, full_round, on_hole, splash, straight_drive, trade_of,
 }
 
 with test_tabs
@@ -12,15 +15,8 @@ with test_tabs
 const unspent = "1 left this round"
 const spent = "Spent this round"
 
-fn caption(tab: BrowserTab) -> List<Text> { tab.texts(css(".caption p")) }
 fn status(tab: BrowserTab) -> Text { tab.texts(css(".mulligan small")).join(" and ") }
 fn notes(tab: BrowserTab) -> List<Text> { tab.texts(css(".page h2, .page li")) }
-
-fn throw_at(tab: BrowserTab, aim: Int, power: Int) {
-  tab.type("Aim", "{aim}")
-  tab.type("Power", "{power}")
-  throw(tab)
-}
 
 fn expect_drive_taken_back(tab: BrowserTab) {
   expect sign(tab) == ["3", "1", "17 m"] and status(tab) == unspent
@@ -36,11 +32,11 @@ fn expect_drive_taken_back(tab: BrowserTab) {
 
 test "a drive that's taken back stays in the notebook, and the hole scores without it" {
   tab = open_game([])
-  throw_at(tab, 0, 70)
+  throw_like(tab, straight_drive)
   expect_drive_taken_back(tab)
 
-  throw_at(tab, 20, 70)
-  throw_at(tab, 0, 6)
+  throw_like(tab, birdie_drive)
+  throw_like(tab, birdie_putt)
   expect tab.is_visible("2 strokes on a par 3.")
   expect tab.count(css(".track")) == 2 and tab.count(css(".page li")) == 3
   tab.click("Open the lost box")
@@ -50,7 +46,7 @@ test "a drive that's taken back stays in the notebook, and the hole scores witho
 
 test "only the latest throw is taken back, and its settings come back with it" {
   tab = open_game([])
-  throw_at(tab, 20, 70)
+  throw_like(tab, birdie_drive)
   expect sign(tab) == ["3", "1", "3 m"]
   drawn = tab.attribute(css(".track"), "points")
   throw_at(tab, 40, 20)
@@ -60,7 +56,7 @@ test "only the latest throw is taken back, and its settings come back with it" {
   expect sign(tab) == ["3", "1", "3 m"] and settings(tab) == ["40° right", "20%", "flat"]
   expect tab.count(css(".track")) == 1 and tab.attribute(css(".track"), "points") == drawn
   expect tab.is_disabled("Mulligan")
-  throw_at(tab, 0, 6)
+  throw_like(tab, birdie_putt)
   expect tab.is_visible("2 strokes on a par 3.")
 }
 
@@ -82,7 +78,7 @@ test "the thrown disc comes back to hand, and neither a reload nor a new tab giv
   }
 
   throw(tab)
-  for open in [tab, open_tab("/")] {
+  for open in [tab, open_another_tab()] {
     expect sign(open)[1] == "1" and open.is_disabled("Mulligan") and status(open) == spent
   }
 }
@@ -91,23 +87,19 @@ test "there's none on a tee, in mid-flight, at the basket or on the meadow, and 
   set_time_limit(120s)
   tab = open_game([])
   expect tab.is_disabled("Mulligan") and status(tab) == unspent
-  for (aim, power) in [("20", "70"), ("0", "6")] {
-    tab.type("Aim", aim)
-    tab.type("Power", power)
+  for move in birdie {
+    set_up(tab, move)
     tab.click("Throw")
     expect tab.is_disabled("Mulligan") and status(tab) == unspent
     tab.click("Skip ahead")
   }
 
   expect not tab.is_visible("Mulligan")
-  for button in ["Open the lost box", "Try Toffee Crown"] { tab.click(button) }
+  click_each(tab, ["Open the lost box", "Try Toffee Crown"])
   throw(tab)
   expect not tab.is_visible("Mulligan")
-  for button in ["Back to the lost box", "Choose Lemon Rocket", "Choose Toffee Crown"] {
-    tab.click(button)
-  }
-
-  tab.click("Trade Lemon Rocket for Toffee Crown")
+  tab.click("Back to the lost box")
+  make_trade(tab, "Lemon Rocket", "Toffee Crown")
   expect tab.is_disabled("Mulligan") and status(tab) == unspent
   throw(tab)
   expect not tab.is_disabled("Mulligan")
@@ -115,7 +107,7 @@ test "there's none on a tee, in mid-flight, at the basket or on the meadow, and 
 
 test "a splash can't be taken back, and the player is told why" {
   tab = open_game([])
-  throw_at(tab, 34, 50)
+  throw_like(tab, splash)
   on_shore = sign(tab)
   expect on_shore[1] == "2" and tab.is_disabled("Mulligan")
   expect status(tab) == "1 left, not for water"
@@ -143,11 +135,9 @@ test "the second round has just one mulligan, whether or not the first's was tak
 }
 
 test "a save from before there were mulligans has one, for the throw that it ends with" {
-  tab = open_blank_tab()
-  tab.visit("/")
+  tab = open_game([])
   text = `{"seed":1,"moves":[{"throw":[0,{"aim":0,"power":70,"tilt":0}]}]}`
-  tab.store(:unsent, "journal", text, is_heard: false)
-  tab.reload()
+  reload_with_save(tab, text)
   expect_drive_taken_back(tab)
   expect tab.stored(:unsent, "journal")
     == `{"seed":1,"moves":[{"throw":[0,{"aim":0,"power":70,"tilt":0}]},"mulligan"]}`
@@ -184,11 +174,8 @@ test "after a press on Mulligan that was given up, Space putts" {
   expect tab.texts(css(".page li b")) == ["10%, flat", "70%, flat"]
   expect tab.is_visible("2 strokes on a par 3.")
 
-  for button in ["Open the lost box", "Choose Lemon Rocket", "Choose Blush Bolt"] {
-    tab.click(button)
-  }
-
-  tab.click("Trade Lemon Rocket for Blush Bolt")
+  tab.click("Open the lost box")
+  make_trade(tab, "Lemon Rocket", "Blush Bolt")
   expect status(tab) == unspent
 }
 

@@ -3,7 +3,8 @@
 import crc
 import json
 import random
-import test_tabs { css, open_blank_tab }
+import test_tabs { css }
+import ./helpers { open_game, open_save, reload_with_save, tries_left }
 import ./rules/disc { fill_box }
 import ./rules/geometry { Spot, to_centimeters }
 import ./rules/hole { Hole, tee }
@@ -38,9 +39,7 @@ test "a save of two rounds, with mirrored holes, trees and water, replays as it 
 }
 
 test "the browser makes the same game of that save" with test_tabs {
-  tab = open_blank_tab()
-  tab.store(:local, "journal", two_rounds)
-  tab.visit("/")
+  tab = open_save(two_rounds)
   expect tab.is_visible("Round 3")
   tab.click("Cherry Fish")
   expect tab.texts(css(".page li span")).reversed() == [
@@ -95,14 +94,12 @@ test "a throw takes the same path as ever, whatever it meets" {
 }
 
 test "a save from before there were tries gets them, if it's waiting at a trade" with test_tabs {
-  tab = open_blank_tab()
-  tab.visit("/")
+  tab = open_game([])
   text = `{"seed":1,"moves":[{"throw":[0,{"aim":20,"power":70,"tilt":0}]},{"throw":[0,{"aim":0,"power":6,"tilt":0}]}]}`
-  tab.store(:unsent, "journal", text, is_heard: false)
-  tab.reload()
+  reload_with_save(tab, text)
   expect tab.texts(css(".page li"))
     == ["6%, flat 3 m, in the basket", "70%, flat 55 m, ended 16 m left"]
   tab.click("Open the lost box")
   expect tab.texts(css(".taken .disc-card b")) == ["Blush Bolt", "Toffee Crown", "Sky Turtle"]
-  expect tab.texts(css(".tries")) == ["3 tries left"]
+  expect tries_left(tab) == "3 tries left"
 }

@@ -1,49 +1,32 @@
 import json
 import test_tabs { BrowserTab, css, open_blank_tab, open_tab }
-import ./helpers { open_box_after, open_game, settings, sign, tries_left }
+import ./helpers {
+  bag, canvas, caption, click_each, expect_shown, make_trade, open_another_tab, open_box_after,
+  open_game, open_save, reload_with_save, save_from_elsewhere, saved_journal, set_up, settings,
+  sign, start_over, tries_left,
+}
 import ./rules/journal { Journal }
 import ./rules/positions {
   at_basket, birdie, birdie_drive, full_round, game_after, on_hole, on_tee, refused_trade,
   straight_drive, trade_of, try_of,
 }
-import ./rules/words { result_of }
 
 with test_tabs
 
-fn saved_journal(tab: BrowserTab) -> Journal {
-  json.decode<Journal>(tab.stored(:unsent, "journal") else "")
-}
-
-// As when a tab is frozen while another one saves.
-fn save_unheard(tab: BrowserTab, journal: Journal) {
-  tab.store(:unsent, "journal", json.encode(journal), is_heard: false)
-}
-
-fn expect_shown(tab: BrowserTab, model: Game) {
-  names = model.bag.map(disc => model.looks(disc).name())
-  expect tab.texts(css(".bag button")) == names and sign(tab)[1] == "{model.strokes}"
-  pocket = names.find(tab.texts(css(".page h2"))[0]) else panic("the disc in hand isn't in the bag")
-  noted = model.notebook.filter(flight => flight.disc == model.bag[pocket])
-  expect tab.texts(css(".page li span")).reversed() == noted.map(result_of)
-}
-
 fn make_on_page(tab: BrowserTab, model: Game, move: Move) {
   match move {
-    :throw(disc, wanted) => {
+    :throw(disc, _) => {
       tab.click(model.looks(disc).name())
-      tab.type("Aim", "{wanted.aim}")
-      tab.type("Power", "{wanted.power}")
+      set_up(tab, move)
       tab.click("Throw")
     }
     :trade(given, taken) => {
       tab.click("Open the lost box")
-      for disc in [given, taken] { tab.click("Choose {model.looks(disc).name()}") }
-      tab.click(css("dialog .primary"))
+      make_trade(tab, model.looks(given).name(), model.looks(taken).name())
     }
-    :try_out(disc, wanted) => {
-      tab.click("Open the lost box")
-      tab.click("Try {model.looks(disc).name()}")
-      tab.type("Power", "{wanted.power}")
+    :try_out(disc, _) => {
+      click_each(tab, ["Open the lost box", "Try {model.looks(disc).name()}"])
+      set_up(tab, move)
       tab.click("Throw")
     }
     :mulligan => tab.click("Mulligan")
@@ -54,8 +37,7 @@ type Afterward = skip | reload | leave_flying
 
 test "two tabs that take turns, skip and reload keep to one game" {
   set_time_limit(120s)
-  tabs = [open_game([]), open_tab("/")]
-  tabs[1].set_frame_rate(4)
+  tabs = [open_game([]), open_another_tab()]
   moves = on_hole(3)
   var model = Game(1)
 
@@ -82,7 +64,7 @@ test "a tab that missed another's moves catches up, and doesn't save over them" 
   (played, move) = each((on_tee(1), birdie_drive), (birdie, trade_of("Lemon Rocket", "Blush Bolt")))
   tab = open_game(played)
   newer = Journal { seed: 1, moves: on_hole(2) }
-  save_unheard(tab, newer)
+  save_from_elsewhere(tab, newer, is_heard: false)
   make_on_page(tab, game_after(played), move)
   expect saved_journal(tab) == newer
   expect tab.has_text(css(".toast"), "that move wasn't made")
@@ -104,7 +86,7 @@ test "opening a second tab doesn't throw away a game whose save has gone" {
   tab = open_game(on_tee(4))
   tab.store(:local, "journal", none)
   tab.store(:unsent, "journal", none)
-  _ = open_tab("/")
+  _ = open_another_tab()
   expect_shown(tab, game_after(on_tee(4)))
 }
 
@@ -117,32 +99,26 @@ test "however a game came to be unsaved, a new tab joins it, and it's saved agai
   first.set_storage_full(mishap == :never_saved)
   first.visit("/")
   helpers.throw(first)
-  bag = first.texts(css(".bag button"))
+  dealt = bag(first)
   first.set_storage_full(false)
   if mishap == :erased { first.store(:unsent, "journal", none) }
   if mishap == :spoiled { first.store(:unsent, "journal", "spoiled") }
 
-  for tab in [first, open_tab("/")] {
-    expect tab.texts(css(".bag button")) == bag and sign(tab)[1] != "0"
-  }
+  for tab in [first, open_another_tab()] { expect bag(tab) == dealt and sign(tab)[1] != "0" }
 
   expect saved_journal(first).moves.size == 1
 }
 
-fn start_over_in(tab: BrowserTab) {
-  for button in ["Help", "Start over with a new box", "Start over"] { tab.click(button) }
-}
-
 test "starting over in one tab starts over in another" {
-  (first, second) = (open_game(on_tee(4)), open_tab("/"))
-  start_over_in(second)
+  (first, second) = (open_game(on_tee(4)), open_another_tab())
+  start_over(second)
   expect saved_journal(first).moves.is_empty()
   expect_shown(first, Game(saved_journal(first).seed))
 }
 
 // Two tabs are on hole 2 when the site's data is cleared.
 fn open_two_tabs_and_clear() -> List<BrowserTab> {
-  tabs = [open_game(on_tee(2)), open_tab("/")]
+  tabs = [open_game(on_tee(2)), open_another_tab()]
   tabs[0].store(:local, "journal", none)
   tabs[0].store(:unsent, "journal", none)
   tabs
@@ -159,15 +135,15 @@ fn expect_new_box(tabs: [BrowserTab]) {
 
 test "after the site's data is cleared, starting over deals a new box in both tabs" {
   tabs = open_two_tabs_and_clear()
-  start_over_in(tabs[each(0, 1)])
+  start_over(tabs[each(0, 1)])
   expect_new_box(tabs)
   tabs[0].reload()
   expect_new_box(tabs)
 }
 
 test "after the site's data is cleared, a third tab joins the game that two have open" {
-  for tab in open_two_tabs_and_clear() + [open_tab("/")] {
-    expect tab.texts(css(".bag button")) == ["Blush Bolt", "Cherry Fish", "Lilac Wren"]
+  for tab in open_two_tabs_and_clear() + [open_another_tab()] {
+    expect bag(tab) == ["Blush Bolt", "Cherry Fish", "Lilac Wren"]
     expect tab.texts(css(".sign .numeral")) == ["Hole 2"]
   }
 }
@@ -176,19 +152,15 @@ type Asked = another_tab | new_box
 
 test "whenever the save is lost, Start over changes every tab's box, and a new tab changes none" {
   set_time_limit(120s)
-  var tabs: List<BrowserTab> = [open_game(on_tee(2)), open_tab("/")]
-  tabs[1].set_frame_rate(4)
+  var tabs: List<BrowserTab> = [open_game(on_tee(2)), open_another_tab()]
   tabs[0].store(:local, "journal", none)
   left_behind = each(none, some("spoiled"))
   for asked in each([Asked.new_box, :another_tab, :new_box], [:another_tab, :new_box, :new_box]) {
     before = saved_journal(tabs[0])
     tabs[0].store(:unsent, "journal", left_behind)
     match asked {
-      :another_tab => {
-        tabs.insert(0, open_tab("/"))
-        tabs[0].set_frame_rate(4)
-      }
-      :new_box => start_over_in(tabs[0])
+      :another_tab => tabs.insert(0, open_another_tab())
+      :new_box => start_over(tabs[0])
     }
 
     after = saved_journal(tabs[0])
@@ -231,7 +203,7 @@ test "a tab whose save once failed doesn't save over another's moves" {
   helpers.throw(tab)
   tab.set_storage_full(false)
   newer = Journal { seed: 1, moves: on_hole(6) }
-  tab.store(:unsent, "journal", json.encode(newer))
+  save_from_elsewhere(tab, newer)
   tab.click("Throw")
   expect saved_journal(tab).moves.size == newer.moves.size + 1
 }
@@ -245,7 +217,7 @@ test "whatever a tab has missed or failed to save, its moves don't erase another
 
   // The other tab has either played on or started over.
   newer = each(Journal { seed: 1, moves: on_hole(6) }, Journal { seed: 2 })
-  tab.store(:unsent, "journal", json.encode(newer), is_heard: each(true, false))
+  save_from_elsewhere(tab, newer, is_heard: each(true, false))
   for _ in 0..2 {
     tab.click("Throw")
     tab.press("escape")
@@ -256,10 +228,10 @@ test "whatever a tab has missed or failed to save, its moves don't erase another
 
 test "a first visit's box lasts through a reload, before any throw" {
   tab = open_tab("/")
-  bag = tab.texts(css(".bag button"))
+  dealt = bag(tab)
   expect_shown(tab, Game(saved_journal(tab).seed))
   tab.reload()
-  expect tab.texts(css(".bag button")) == bag
+  expect bag(tab) == dealt
 }
 
 // Stet puts back what a crash takes from :unsent, and nothing else. test/crash.py tries real ones.
@@ -270,9 +242,7 @@ test "a throw is saved where it outlasts a crash" {
 }
 
 test "an earlier release's save is taken up, but never over a newer one" {
-  tab = open_blank_tab()
-  tab.store(:local, "journal", json.encode(Journal { seed: 1, moves: on_tee(2) }))
-  tab.visit("/")
+  tab = open_save(json.encode(Journal { seed: 1, moves: on_tee(2) }))
   expect saved_journal(tab).moves == on_tee(2)
   tab.click("Throw")
   tab.reload()
@@ -308,12 +278,12 @@ test "whatever is wrong with a save, the player is told, and its text is kept" {
     round_refused_after(full_round),
   )
   tab = open_game([])
-  tab.store(:unsent, "journal", text, is_heard: false)
-  tab.reload()
+  reload_with_save(tab, text)
   expect tab.count(css(".toast")) == 1
   tab.click("Dismiss")
   if tab.is_visible("Open the lost box") {
-    make_on_page(tab, game_after(birdie), trade_of("Lemon Rocket", "Blush Bolt"))
+    tab.click("Open the lost box")
+    make_trade(tab, "Lemon Rocket", "Blush Bolt")
   } else {
     helpers.throw(tab)
   }
@@ -337,18 +307,18 @@ test "nothing that was half done carries into a game that another tab has moved 
   tab = open_game(played)
   match unfinished {
     :drag => {
-      tab.point_at(css("canvas"), 400.0, 200.0)
+      tab.point_at(canvas, 400.0, 200.0)
       tab.pointer_down()
-      tab.point_at(css("canvas"), 400.0, 400.0)
+      tab.point_at(canvas, 400.0, 400.0)
     }
-    :choice => for button in ["Open the lost box", "Choose Cherry Fish"] { tab.click(button) }
+    :choice => click_each(tab, ["Open the lost box", "Choose Cherry Fish"])
     :round_up => tab.click("Add up the round")
-    :visit => for button in ["Open the lost box", "Try Sky Turtle"] { tab.click(button) }
+    :visit => click_each(tab, ["Open the lost box", "Try Sky Turtle"])
   }
 
-  tab.store(:unsent, "journal", json.encode(later))
+  save_from_elsewhere(tab, later)
   if unfinished == :drag { tab.pointer_up() }
-  expect saved_journal(tab) == later and tab.screen() == open_tab("/").screen()
+  expect saved_journal(tab) == later and tab.screen() == open_another_tab().screen()
 }
 
 test "two tabs on the meadow can't both have the last try" {
@@ -357,8 +327,7 @@ test "two tabs on the meadow can't both have the last try" {
   first = open_box_after(played)
   first.click("Choose Cherry Fish")
   first.click("Try Blush Bolt")
-  second = open_tab("/")
-  second.set_frame_rate(4)
+  second = open_another_tab()
   make_on_page(second, game_after(birdie), try_of("Toffee Crown"))
 
   expect tries_left(first) == "0 tries left" and first.is_disabled("Try Blush Bolt")
@@ -370,7 +339,7 @@ test "a tab that missed another's tries doesn't get them back" {
   tab = open_box_after(birdie)
   tab.click("Try Blush Bolt")
   newer = Journal { seed: 1, moves: birdie + List.filled(3, try_of("Sky Turtle")) }
-  save_unheard(tab, newer)
+  save_from_elsewhere(tab, newer, is_heard: false)
   tab.click("Throw")
   expect saved_journal(tab) == newer and tries_left(tab) == "0 tries left"
   expect tab.has_text(css(".toast"), "that move wasn't made")
@@ -378,7 +347,7 @@ test "a tab that missed another's tries doesn't get them back" {
 
 test "two tabs can't both have the mulligan" {
   first = open_game([birdie_drive])
-  second = open_tab("/")
+  second = open_another_tab()
   expect not first.is_disabled("Mulligan")
   second.click("Mulligan")
   expect first.is_disabled("Mulligan") and first.screen() == second.screen()
@@ -390,7 +359,7 @@ test "a tab that missed another's moves gets no second mulligan, and takes back 
   missed: List<Move> = if each(true, false) { [:mulligan, birdie_drive] } else { [birdie_drive] }
   tab = open_game([birdie_drive])
   newer = Journal { seed: 1, moves: [birdie_drive] + missed }
-  save_unheard(tab, newer)
+  save_from_elsewhere(tab, newer, is_heard: false)
   tab.click("Mulligan")
   expect saved_journal(tab) == newer and tab.has_text(css(".toast"), "that move wasn't made")
   expect_shown(tab, game_after(newer.moves))
@@ -400,10 +369,10 @@ test "a tab that missed another's moves gets no second mulligan, and takes back 
 test "starting over while a try is in the air leaves nothing of the meadow" {
   tab = open_box_after(birdie)
   tab.click("Try Sky Turtle")
-  expect tab.texts(css(".caption p")) == ["A throw here costs a try, but no stroke."]
+  expect caption(tab) == ["A throw here costs a try, but no stroke."]
   tab.click("Throw")
   expect tab.is_visible("Skip ahead")
-  start_over_in(tab)
+  start_over(tab)
 
   expect_new_box([tab])
   expect tab.texts(css(".sign h2")) == ["Hole 1 First Light"] and sign(tab) == ["3", "0", "56 m"]
@@ -415,9 +384,8 @@ test "starting over while a try is in the air leaves nothing of the meadow" {
 
 test "a save that was started over opens like any other, and goes on saying so" {
   tab = open_game([])
-  tab.store(:unsent, "journal", `{"seed":1,"moves":[],"replaces":7}`, is_heard: false)
-  tab.reload()
-  expect tab.texts(css(".bag button")) == ["Lemon Rocket", "Cherry Fish", "Lilac Wren"]
+  reload_with_save(tab, `{"seed":1,"moves":[],"replaces":7}`)
+  expect bag(tab) == ["Lemon Rocket", "Cherry Fish", "Lilac Wren"]
   expect tab.count(css(".toast")) == 0
   tab.click("Throw")
   expect tab.stored(:unsent, "journal")

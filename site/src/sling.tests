@@ -1,10 +1,8 @@
 import test_tabs { BrowserTab, css }
-import ./helpers { open_box_after, open_game, settings, sign, tries_left }
+import ./helpers { canvas, open_box_after, open_game, settings, sign, tries_left }
 import ./rules/positions { birdie, birdie_drive }
 
 with test_tabs
-
-const canvas = css("canvas")
 
 // Pulls a tenth of the way across to the left, and back by half of a full pull.
 fn start_pull() -> BrowserTab {

@@ -1,15 +1,13 @@
 // Going to the meadow, throwing there and coming back.
-import test_tabs { BrowserTab, css, wait }
-import ./helpers { open_box_after, settings, sign, throw, tries_left }
-import ./rules/journal { Move }
-import ./rules/physics { Release }
+import test_tabs { css, wait }
+import ./helpers {
+  canvas, caption, choose, click_each, open_box_after, settings, sign, throw, tries_left,
+}
 import ./rules/positions { birdie, par_with_a_splash, try_of }
 
 with test_tabs
 
 const back = "Back to the lost box"
-
-fn caption(tab: BrowserTab) -> List<Text> { tab.texts(css(".caption p")) }
 
 test "a try is told and noted, and leaves the hole, the bag and the offers as they were" {
   tab = open_box_after(birdie)
@@ -68,10 +66,8 @@ test "two throws and a penalty earn two tries" {
 
 test "going back spends nothing, and the picked discs stay picked" {
   tab = open_box_after(birdie)
-  for button in ["Choose Lemon Rocket", "Choose Blush Bolt", "Try Blush Bolt", back] {
-    tab.click(button)
-  }
-
+  choose(tab, "Lemon Rocket", "Blush Bolt")
+  click_each(tab, ["Try Blush Bolt", back])
   expect tries_left(tab) == "3 tries left"
   tab.click("Try Blush Bolt")
   throw(tab)
@@ -99,9 +95,9 @@ test "a try can be made by a drag, even after one that was left unfinished" {
   tab = open_box_after(birdie)
   for is_left in [true, false] {
     tab.click("Try Sky Turtle")
-    tab.point_at(css("canvas"), 400.0, 200.0)
+    tab.point_at(canvas, 400.0, 200.0)
     tab.pointer_down()
-    tab.point_at(css("canvas"), 400.0, 329.0)
+    tab.point_at(canvas, 400.0, 329.0)
     expect caption(tab) == ["Let go to throw at 50%."]
     if is_left { tab.press_in(back, "enter") }
     tab.pointer_up()

@@ -1,6 +1,6 @@
 import ../rules/fixtures { steady }
 import ../rules/hole { Hole, tee }
-import ../rules/physics { Release, Touch }
+import ../rules/physics { Release }
 
 const heron_pond = Hole(1, 2)
 

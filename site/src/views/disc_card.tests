@@ -1,5 +1,5 @@
 import test_tabs { BrowserTab, css, wait }
-import ../helpers { is_inside, open_box_after, open_game, throw }
+import ../helpers { click_each, is_inside, open_box_after, open_game, throw }
 import ../rules/game { Game }
 import ../rules/journal { Move }
 import ../rules/notes { sketch }
@@ -78,7 +78,7 @@ test "a tilted throw's words give its tilt, in the lost box, in All notes and on
   expect tab.texts(css(".page .summary")) == [words]
   tab.click("Back to the lost box")
   expect words_on(tab, "Lemon Rocket") == words
-  for button in ["Close", "All notes"] { tab.click(button) }
+  click_each(tab, ["Close", "All notes"])
   expect words_on(tab, "Lemon Rocket") == words
 }
 

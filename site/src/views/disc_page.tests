@@ -1,6 +1,6 @@
 import random
 import test_tabs { BrowserTab, css }
-import ../helpers { open_game }
+import ../helpers { numbers_in, open_game }
 import ../rules/disc { fill_box }
 import ../rules/fixtures { open_field }
 import ../rules/geometry { at }
@@ -14,10 +14,7 @@ import ../rules/tree { Tree }
 with test_tabs
 
 // The chart's left, top, width and height.
-fn view_box(tab: BrowserTab) -> List<F64> {
-  text = tab.attribute(css(".chart"), "viewBox") else ""
-  text.split(' ').list().filter_map(number => number.to_float())
-}
+fn view_box(tab: BrowserTab) -> List<F64> { numbers_in(tab.attribute(css(".chart"), "viewBox")) }
 
 // There has to be room for the cross at its end too, which reaches 2 m each way.
 fn fits(flight: Flight, box: [F64]) -> Bool {

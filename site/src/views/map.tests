@@ -1,5 +1,5 @@
 import test_tabs { css }
-import ../helpers { open_game, throw }
+import ../helpers { numbers_in, open_game, throw }
 import ../rules/physics { Release }
 import ../rules/positions { on_tee }
 
@@ -32,10 +32,6 @@ test "the map has each of Heron Pond's pools, in its place and at its size" {
   })
 
   expect pools == ["1 -36 12", "12 -44 9", "-8 -29 7", "17 -55 6"]
-}
-
-fn numbers_in(points: Text?) -> List<F64> {
-  (points else "").replace(",", " ").split(' ').list().filter_map(number => number.to_float())
 }
 
 test "a throw follows the line that was traced for it on the map" {

@@ -1,5 +1,5 @@
 import test_tabs { BrowserTab, css }
-import ../helpers { open_box_after, open_game, throw, tries_left }
+import ../helpers { choose, click_each, open_box_after, open_game, throw, tries_left }
 import ../rules/caddie { best_throw }
 import ../rules/geometry { Vector, at }
 import ../rules/journal { Move }
@@ -44,8 +44,7 @@ test "the picked discs' clear flights are laid from the next tee, and swing toge
   set_time_limit(120s)
   tab = open_box_after(birdie)
   expect heading_of(tab) == ["Next: Crooked Elbow", "Par 3, 69 m"] and paths(tab).is_empty()
-  tab.click("Choose Lemon Rocket")
-  tab.click("Choose Blush Bolt")
+  choose(tab, "Lemon Rocket", "Blush Bolt")
   expect paths(tab).size == 1
 
   tab.click("Try Blush Bolt")
@@ -79,8 +78,7 @@ test "the picked discs' clear flights are laid from the next tee, and swing toge
 
 test "flights that met the water or the basket aren't laid, and nor are other discs'" {
   tab = open_box_after(par_with_a_splash + [try_of("Cherry Fish"), try_of("Sky Turtle")])
-  tab.click("Choose Lemon Rocket")
-  tab.click("Choose Blush Bolt")
+  choose(tab, "Lemon Rocket", "Blush Bolt")
   expect paths(tab).is_empty()
   tab.click("Choose Sky Turtle")
   expect paths(tab).size == 1
@@ -108,10 +106,7 @@ test "the aim swings by a drag or by keys, as far as 90° either way" {
 
 test "a flight that's longer than the hole fits on its map" {
   tab = open_game(at_basket(9) + [Move.try_out(9, Release { power: 100 })])
-  for button in ["Add up the round", css("dialog .primary"), "Choose Blush Bolt"] {
-    tab.click(button)
-  }
-
+  click_each(tab, ["Add up the round", css("dialog .primary"), "Choose Blush Bolt"])
   box = tab.bounding_box(scouting)
   expect paths(tab).any(path => path[path.size - 1].y > 56.0 + 9.0)
   for path in tab.bounding_boxes(css(".laid")) {

@@ -1,5 +1,5 @@
 import test_tabs { css }
-import ../helpers { open_game, sign, throw }
+import ../helpers { bag, caption, open_game, settings, sign, throw, throw_at }
 import ../rules/journal { Move }
 import ../rules/physics { Release }
 import ../rules/positions { birdie, on_tee, to_the_green, trade_of, try_of }
@@ -8,7 +8,7 @@ with test_tabs
 
 test "a flight is noted once it has landed, and only on its own disc's page" {
   tab = open_game([])
-  expect tab.texts(css(".bag button")) == ["Lemon Rocket", "Cherry Fish", "Lilac Wren"]
+  expect bag(tab) == ["Lemon Rocket", "Cherry Fish", "Lilac Wren"]
   tab.click("Throw")
   expect tab.count(css(".sketch")) == 0 and tab.is_disabled("Cherry Fish")
   tab.click("Skip ahead")
@@ -30,7 +30,7 @@ test "picking a throw from the notebook sets its power and tilt, and traces it" 
   expect tab.is_visible("Too hard! The chains spat it out. It went 4 m.")
   tab.type("Aim", "-5")
   tab.click(css(".page li:nth-child(2) button"))
-  expect tab.texts(css(".dial b")) == ["5° left", "35%", "20° right"]
+  expect settings(tab) == ["5° left", "35%", "20° right"]
   expect tab.is_visible("The dotted line on the grass traces your throw at 35%, 20° right.")
   expect tab.count(css(".sketch.marked")) == 1
 
@@ -69,10 +69,8 @@ test "a try changes neither the finished hole's map nor the disc in hand" {
 
 test "a throw off a trunk is told as one, in the caption, the sketch, the list and the summary" {
   tab = open_game([])
-  tab.type("Aim", "-5")
-  tab.type("Power", "65")
-  throw(tab)
-  expect tab.texts(css(".caption p")) == ["Off a trunk! It went 32 m."] and sign(tab)[2] == "24 m"
+  throw_at(tab, -5, 65)
+  expect caption(tab) == ["Off a trunk! It went 32 m."] and sign(tab)[2] == "24 m"
   expect tab.count(css(".sketch path")) == 1 and tab.count(css(".sketch circle")) == 0
   expect tab.texts(css(".page li span")) == ["32 m, hit a tree"]
   expect tab.texts(css(".page .summary"))

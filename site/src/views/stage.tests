@@ -1,7 +1,7 @@
 // These take places from the rules, and look at what the canvas has there.
 import math { tau }
 import test_tabs { BrowserTab, TestColor, css, wait }
-import ../helpers { open_box_after, open_game }
+import ../helpers { canvas, open_box_after, open_game, throw }
 import ../rules/game { Game }
 import ../rules/geometry { Vector, at, to_meters, toward }
 import ../rules/journal { Move }
@@ -11,8 +11,6 @@ import ../rules/positions { birdie, game_after, on_tee }
 import ../rules/water { is_wet }
 
 with test_tabs
-
-const canvas = css("canvas")
 
 // It's long enough for the camera to come to rest.
 const settling_time = 3s
@@ -166,7 +164,7 @@ test "the meadow shows a try where it came to rest, short of the ring that's 50 
   tab = open_box_after(birdie)
   tab.click("Try Cherry Fish")
   tab.type("Power", "55")
-  helpers.throw(tab)
+  throw(tab)
   wait(settling_time)
 
   stance = Stance { place: at(0.0, 0.0), heading: 0.0, release: flight.release, color: "" }

@@ -1,5 +1,5 @@
 import test_tabs { css }
-import ../helpers { open_game, sign }
+import ../helpers { bag, open_game, sign }
 import ../rules/positions { birdie, on_hole, trade_of, try_of }
 
 with test_tabs
@@ -32,10 +32,9 @@ test "starting over asks first, and lasts through a reload" {
   tab.click("Start over")
   expect tab.count(css("dialog")) == 0 and sign(tab) == ["3", "0", "56 m"]
 
-  bag = tab.texts(css(".bag button"))
+  dealt = bag(tab)
   tab.reload()
-  expect tab.texts(css(".bag button")) == bag
-    and bag != ["Lemon Rocket", "Cherry Fish", "Lilac Wren"]
+  expect bag(tab) == dealt and dealt != ["Lemon Rocket", "Cherry Fish", "Lilac Wren"]
 }
 
 test "muting is remembered" {
@@ -47,7 +46,7 @@ test "muting is remembered" {
 
 test "the notebook keeps the try of a disc that was never taken" {
   tab = open_game(birdie + [try_of("Toffee Crown"), trade_of("Lemon Rocket", "Sky Turtle")])
-  expect tab.texts(css(".bag button")) == ["Sky Turtle", "Cherry Fish", "Lilac Wren"]
+  expect bag(tab) == ["Sky Turtle", "Cherry Fish", "Lilac Wren"]
   tab.click("All notes")
   expect tab.texts(css("dialog li b")) == ["Lemon Rocket", "Toffee Crown"]
   expect tab.count(css("dialog li:last-child .sketch")) == 1

@@ -1,12 +1,14 @@
-import json
-import test_tabs { BrowserTab, css, open_tab }
-import ../helpers { is_inside, open_box_after, open_game, settings, sign, throw, tries_left }
+import test_tabs { BrowserTab, css }
+import ../helpers {
+  bag, caption, choose, click_each, is_inside, make_trade, open_another_tab, open_box_after,
+  open_game, save_from_elsewhere, settings, sign, throw, tries_left,
+}
 import ../rules/journal { Journal }
 import ../rules/positions { at_basket, birdie, to_the_green }
 
 with test_tabs
 
-fn open_box() -> BrowserTab {
+fn putt_and_open_box() -> BrowserTab {
   tab = open_game(to_the_green)
   throw(tab)
   expect tab.texts(css(".result h2, .result p")) == ["Par", "3 strokes on a par 3."]
@@ -15,7 +17,7 @@ fn open_box() -> BrowserTab {
 }
 
 test "a trade swaps the two chosen discs, and leads to the next tee" {
-  tab = open_box()
+  tab = putt_and_open_box()
   expect tab.count(css(".given .pocket:first-child .sketch")) == 3
   expect tab.count(css("dialog .sketch")) == 3
   tab.click("Choose Lemon Rocket")
@@ -23,13 +25,13 @@ test "a trade swaps the two chosen discs, and leads to the next tee" {
   tab.click("Choose Sky Turtle")
   tab.click("Choose Cherry Fish")
   tab.double_click("Trade Cherry Fish for Sky Turtle")
-  expect tab.texts(css(".bag button")) == ["Lemon Rocket", "Sky Turtle", "Lilac Wren"]
+  expect bag(tab) == ["Lemon Rocket", "Sky Turtle", "Lilac Wren"]
   expect tab.texts(css(".page h2")) == ["Sky Turtle"]
   expect tab.texts(css(".sign h2")) == ["Hole 2 Crooked Elbow"] and sign(tab) == ["3", "0", "69 m"]
 }
 
 test "neither closing the box nor reloading gets round the trade" {
-  tab = open_box()
+  tab = putt_and_open_box()
   tab.press("escape")
   expect tab.count(css("dialog")) == 0 and tab.is_disabled("Throw")
   tab.reload()
@@ -37,25 +39,21 @@ test "neither closing the box nor reloading gets round the trade" {
 }
 
 test "a trade in another tab closes this one's box" {
-  first = open_box()
+  first = putt_and_open_box()
   first.click("Choose Lemon Rocket")
-  second = open_tab("/")
+  second = open_another_tab()
   second.click("Open the lost box")
-  second.click("Choose Lemon Rocket")
-  second.click("Choose Blush Bolt")
-  second.click("Trade Lemon Rocket for Blush Bolt")
+  make_trade(second, "Lemon Rocket", "Blush Bolt")
   expect first.count(css("dialog")) == 0
-  expect first.texts(css(".bag button")) == ["Blush Bolt", "Cherry Fish", "Lilac Wren"]
+  expect bag(first) == ["Blush Bolt", "Cherry Fish", "Lilac Wren"]
 }
 
 test "a tab that catches up to a later basket doesn't offer the old trade" {
-  tab = open_game(birdie)
-  for button in ["Open the lost box", "Choose Lemon Rocket", "Choose Blush Bolt"] {
-    tab.click(button)
-  }
+  tab = open_box_after(birdie)
+  choose(tab, "Lemon Rocket", "Blush Bolt")
 
   later = Journal { seed: 1, moves: at_basket(2) }
-  tab.store(:unsent, "journal", json.encode(later), is_heard: false)
+  save_from_elsewhere(tab, later, is_heard: false)
   tab.click("Trade Lemon Rocket for Blush Bolt")
   expect not tab.is_visible("Trade Lemon Rocket for Blush Bolt")
 }
@@ -64,9 +62,7 @@ test "on a phone, each card and the map can be brought into full view, with no b
   set_time_limit(120s)
   tab = open_box_after(birdie)
   tab.resize(390, 800)
-  if each(false, true) {
-    for button in ["Choose Lemon Rocket", "Choose Toffee Crown"] { tab.click(button) }
-  }
+  if each(false, true) { choose(tab, "Lemon Rocket", "Toffee Crown") }
 
   // Cards only show inside this part, which scrolls.
   contents = tab.bounding_box(css(".contents"))
@@ -100,7 +96,7 @@ test "on a phone, the charts' figures are at least 12 pixels high, and none is c
 
 test "an ace is named, scored and noted, and Space then opens the lost box" {
   tab = open_game([])
-  expect tab.texts(css(".caption p")) == ["Drag back from anywhere, and let go to throw."]
+  expect caption(tab) == ["Drag back from anywhere, and let go to throw."]
   tab.click("Lilac Wren")
   tab.type("Aim", "-7")
   expect settings(tab) == ["7° left", "70%", "flat"]
@@ -114,12 +110,12 @@ test "an ace is named, scored and noted, and Space then opens the lost box" {
 
 test "closing the box drops the picked discs and the swing, but no try" {
   tab = open_box_after(birdie)
-  for button in ["Choose Lemon Rocket", "Choose Blush Bolt"] { tab.click(button) }
+  choose(tab, "Lemon Rocket", "Blush Bolt")
   tab.type("Swing the aim", "20")
   expect tab.count(css("input:checked")) == 2 and tab.count(css(".laid")) == 1
   expect tab.texts(css(".swing b")) == ["20° right"]
 
-  for button in ["Close", "Open the lost box"] { tab.click(button) }
+  click_each(tab, ["Close", "Open the lost box"])
   expect tab.count(css("input:checked")) == 0 and tab.count(css(".laid")) == 0
   expect tab.texts(css(".swing b")) == ["at the basket"] and tries_left(tab) == "3 tries left"
 }
