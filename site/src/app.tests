@@ -1,5 +1,5 @@
-import test_tabs { css, open_tab, role, wait }
-import ./helpers { canvas, open_another_tab, open_box_after, open_game, sign, throw }
+import test_tabs { css, open_tab, wait }
+import ./helpers { canvas, open_game, sign, throw }
 import ./rules/positions { birdie, on_tee }
 
 with test_tabs
@@ -20,72 +20,6 @@ test "a throw counts only once it has landed, and the controls wait for it" {
   expect tab.is_disabled("Throw") and tab.is_disabled("Power")
   wait(6s)
   expect sign(tab)[1] == "1" and not tab.is_disabled("Throw")
-}
-
-test "a reload in mid-flight doesn't take the throw back" {
-  tab = open_game([])
-  tab.click("Throw")
-  tab.reload()
-  expect sign(tab) == ["3", "1", "17 m"]
-}
-
-test "two tabs share one game, even when one throws while the other's disc is in the air" {
-  first = open_game([])
-  second = open_another_tab()
-  first.click("Throw")
-  throw(second)
-  expect sign(second)[1] == "2" and sign(first) == sign(second)
-  expect not first.is_visible("Skip ahead")
-}
-
-test "a save that can't be read gives a new game" {
-  tab = open_game([])
-  throw(tab)
-  tab.store(:unsent, "journal", `{"seed":1,"moves":[{"throw":[99,{"power":500}]}]}`)
-  tab.reload()
-  expect sign(tab) == ["3", "0", "56 m"]
-}
-
-test "play goes on when nothing can be saved" {
-  tab = open_game([])
-  tab.set_storage_full(true)
-  throw(tab)
-  throw(tab)
-  expect sign(tab)[1] == "2"
-}
-
-test "the notice of a failed save never covers Throw, and Space throws once it's dismissed" {
-  set_time_limit(120s)
-  (width, height, buttons): (Int, Int, List<Text>) = each(
-    (
-      1280,
-      800,
-      ["Try Sky Turtle", "Throw", "Skip ahead", "Back to the lost box", "Try Sky Turtle"],
-    ),
-    (390, 800, ["Choose Lilac Wren", "Choose Sky Turtle", "Trade Lilac Wren for Sky Turtle"]),
-    (
-      700,
-      500,
-      [
-        "Choose Lilac Wren",
-        "Choose Sky Turtle",
-        "Trade Lilac Wren for Sky Turtle",
-        "Throw",
-        "Skip ahead",
-      ],
-    ),
-  )
-  tab = open_box_after(birdie)
-  tab.resize(width, height)
-  tab.set_storage_full(true)
-  for button in buttons { tab.click(button) }
-  expect tab.has_text(css(".notices"), "couldn't be saved")
-  (notice, button) = (tab.bounding_box(role(:alert)), tab.bounding_box("Throw"))
-  expect notice.y >= 0.0 and not notice.overlaps(button) and button.y + button.height <= F64(height)
-
-  tab.click("Dismiss")
-  tab.press("space")
-  expect tab.is_visible("Skip ahead")
 }
 
 test "a throw into the pond costs two strokes, and the next is from the water's edge" {

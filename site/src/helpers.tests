@@ -49,6 +49,11 @@ pub fn save_from_elsewhere(tab: BrowserTab, journal: Journal, is_heard: Bool = t
   tab.store(:unsent, "journal", json.encode(journal), is_heard: is_heard)
 }
 
+pub fn clear_site_data(tab: BrowserTab) {
+  tab.store(:local, "journal", none)
+  tab.store(:unsent, "journal", none)
+}
+
 pub fn saved_journal(tab: BrowserTab) -> Journal {
   json.decode<Journal>(tab.stored(:unsent, "journal") else "")
 }

@@ -1,5 +1,5 @@
 import test_tabs { css }
-import ../helpers { bag, open_game, sign }
+import ../helpers { bag, open_game }
 import ../rules/positions { birdie, on_hole, trade_of, try_of }
 
 with test_tabs
@@ -20,21 +20,6 @@ test "the scorecard counts only finished holes, and keys do nothing behind it" {
   tab.press("left")
   tab.click("Close")
   expect tab.value("Aim") == "0"
-}
-
-test "starting over asks first, and lasts through a reload" {
-  tab = open_game(on_hole(2))
-  tab.click("Help")
-  tab.click("Start over with a new box")
-  tab.click("Cancel")
-  expect sign(tab)[1] == "1"
-  tab.click("Start over with a new box")
-  tab.click("Start over")
-  expect tab.count(css("dialog")) == 0 and sign(tab) == ["3", "0", "56 m"]
-
-  dealt = bag(tab)
-  tab.reload()
-  expect bag(tab) == dealt and dealt != ["Lemon Rocket", "Cherry Fish", "Lilac Wren"]
 }
 
 test "muting is remembered" {

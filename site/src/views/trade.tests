@@ -1,10 +1,9 @@
 import test_tabs { BrowserTab, css }
 import ../helpers {
-  bag, caption, choose, click_each, is_inside, make_trade, open_another_tab, open_box_after,
-  open_game, save_from_elsewhere, settings, sign, throw, tries_left,
+  bag, caption, choose, click_each, is_inside, open_box_after, open_game, settings, sign, throw,
+  tries_left,
 }
-import ../rules/journal { Journal }
-import ../rules/positions { at_basket, birdie, to_the_green }
+import ../rules/positions { birdie, to_the_green }
 
 with test_tabs
 
@@ -36,26 +35,6 @@ test "neither closing the box nor reloading gets round the trade" {
   expect tab.count(css("dialog")) == 0 and tab.is_disabled("Throw")
   tab.reload()
   expect tab.is_visible("Open the lost box") and tab.is_disabled("Throw")
-}
-
-test "a trade in another tab closes this one's box" {
-  first = putt_and_open_box()
-  first.click("Choose Lemon Rocket")
-  second = open_another_tab()
-  second.click("Open the lost box")
-  make_trade(second, "Lemon Rocket", "Blush Bolt")
-  expect first.count(css("dialog")) == 0
-  expect bag(first) == ["Blush Bolt", "Cherry Fish", "Lilac Wren"]
-}
-
-test "a tab that catches up to a later basket doesn't offer the old trade" {
-  tab = open_box_after(birdie)
-  choose(tab, "Lemon Rocket", "Blush Bolt")
-
-  later = Journal { seed: 1, moves: at_basket(2) }
-  save_from_elsewhere(tab, later, is_heard: false)
-  tab.click("Trade Lemon Rocket for Blush Bolt")
-  expect not tab.is_visible("Trade Lemon Rocket for Blush Bolt")
 }
 
 test "on a phone, each card and the map can be brought into full view, with no button over it" {

@@ -4,12 +4,15 @@ import crc
 import json
 import random
 import test_tabs { css }
-import ./helpers { open_game, open_save, reload_with_save, tries_left }
-import ./rules/disc { fill_box }
-import ./rules/geometry { Spot, to_centimeters }
-import ./rules/hole { Hole, tee }
-import ./rules/journal { Journal }
-import ./rules/physics { Frame, Release, Touch, fly }
+import ../helpers {
+  expect_shown, open_game, open_save, reload_with_save, saved_journal, sign, tries_left,
+}
+import ../rules/disc { fill_box }
+import ../rules/geometry { Spot, to_centimeters }
+import ../rules/hole { Hole, tee }
+import ../rules/journal { Journal }
+import ../rules/physics { Frame, Release, Touch, fly }
+import ../rules/positions { game_after, on_tee }
 
 const two_rounds: Str = embed "two_rounds.json"
 
@@ -102,4 +105,13 @@ test "a save from before there were tries gets them, if it's waiting at a trade"
   tab.click("Open the lost box")
   expect tab.texts(css(".taken .disc-card b")) == ["Blush Bolt", "Toffee Crown", "Sky Turtle"]
   expect tries_left(tab) == "3 tries left"
+}
+
+test "an earlier release's save is taken up, but never over a newer one" with test_tabs {
+  tab = open_save(json.encode(Journal { seed: 1, moves: on_tee(2) }))
+  expect saved_journal(tab).moves == on_tee(2)
+  tab.click("Throw")
+  tab.reload()
+  expect_shown(tab, game_after(saved_journal(tab).moves))
+  expect sign(tab)[1] == "1"
 }
