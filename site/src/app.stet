@@ -15,7 +15,7 @@ import ./views/controls { Controls }
 import ./views/map { HoleMap }
 import ./views/mulligan { Mulligan }
 import ./views/notebook { Bag, OpenPage }
-import ./views/signs { Caption, HoleSign, MeadowSign }
+import ./views/signs { HoleCaption, HoleSign, MeadowCaption, MeadowSign }
 import ./views/stage { Stage }
 import ./views/toolbar { Toolbar }
 import ./views/trade { HoleResult }
@@ -59,12 +59,17 @@ view Page() {
       <Stage key={(session.game.hole_index, session.is_on_meadow)}/>
       if session.is_on_meadow {
         <MeadowSign/>
+        <MeadowCaption/>
       } else {
         <HoleSign/>
         <HoleMap/>
+        if not session.game.is_trade_due() {
+          <HoleCaption/>
+          <Mulligan/>
+        }
       }
-      if session.is_on_meadow or not session.game.is_trade_due() { <Caption/> }
-      if session.game.is_trade_due() { <HoleResult key={session.lost_box}/> } else { <Mulligan/> }
+      // This lasts through a visit to the meadow, unseen, so that it keeps what has been picked.
+      if session.game.is_trade_due() { <HoleResult key={session.lost_box}/> }
     </section>
     <Controls/>
     <div role="presentation" class="notebook" on.click={focus.hear_notebook_click(event)}>

@@ -2,12 +2,12 @@
 import ./rules/aiming { first_guess }
 import ./rules/disc { DiscId }
 import ./rules/game { Game, carries_over }
-import ./rules/hole { round_number, tee }
+import ./rules/hole { round_number }
 import ./rules/journal { Move }
-import ./rules/meadow { meadow }
 import ./rules/notes { flights_of, last_throw, most_alike, throw_to_retake, tracing }
-import ./rules/physics { Release, launch_heading }
+import ./rules/physics { Release }
 import ./rules/scores { scorecard }
+import ./rules/venue { Venue }
 import ./save/saved_game { make, show_outcome }
 import ./scene/playback { Playback }
 import ./sound
@@ -18,14 +18,12 @@ pub var release = release_for(@game)
 pub var playback: Playback? = none
 
 // A visit to the meadow is for one try of the disc in hand.
-type Whereabouts = on_course | about_to_try | has_tried
+type Visit = about_to_try | has_tried
 
-var whereabouts = Whereabouts.on_course
-pub live is_on_meadow = @whereabouts != :on_course
+var visit: Visit? = none
 
-// Where the player is, and the spot that they throw from.
-pub live ground = if @is_on_meadow { meadow } else { @game.hole }
-pub live lie = if @is_on_meadow { tee } else { @game.lie }
+pub live venue: Venue = if @visit is none { :hole(@game.hole, @game.lie) } else { :meadow }
+pub live is_on_meadow = @venue is :meadow
 
 // This changes with every move, in any tab. A drag belongs to one turn.
 pub live turn = (saved_game.sitting.journal.seed, saved_game.sitting.journal.moves.size)
@@ -34,25 +32,33 @@ pub live turn = (saved_game.sitting.journal.seed, saved_game.sitting.journal.mov
 pub live lost_box = (@game.seed, @game.hole_index, @game.bag)
 
 pub live is_flying = @playback is not none
-pub live can_throw = not @is_flying and (@whereabouts == :about_to_try or not @game.is_trade_due())
+pub live can_throw = not @is_flying and (@visit == :about_to_try or not @game.is_trade_due())
 pub live can_pick_up = @can_throw and not @is_on_meadow
 pub live can_take_mulligan = not @is_flying and @game.can_take_mulligan()
 
+// This visit's try, once it has landed.
+pub live finished_try = if @visit == :has_tried and not @is_flying {
+  @game.notebook.last()
+} else {
+  none
+}
+
 // The flight that ended a hole or a try stays in the picture until the player moves on.
-pub live landed = match @whereabouts {
-  :on_course if @game.is_trade_due() => last_throw(@game.notebook)
-  :has_tried if not @is_flying => @game.notebook.last()
-  else => none
+pub live flight_at_rest = match @venue {
+  :hole(_, _) => if @game.is_trade_due() { last_throw(@game.notebook) } else { none }
+  :meadow => @finished_try
 }
 
 pub live round = round_number(@game.hole_index)
 pub live card = scorecard(@game.scores, @round)
-pub live heading = launch_heading(@ground, @lie, @release.aim)
+pub live heading = @venue.heading(@release.aim)
 
 // The flights of the disc in hand, and the one among them that's most like the coming throw.
 pub live flights = flights_of(@game.notebook, @in_hand)
 pub live traced = if @can_throw { most_alike(@flights, @release) } else { none }
-pub live traced_path = @traced.map(flight => tracing(flight, @lie.vector(), @heading)) else []
+
+pub live traced_path =
+  @traced.map(flight => tracing(flight, @venue.lie().vector(), @heading)) else []
 
 // Whatever was under way belongs to the game that has gone.
 task follow_the_game {
@@ -62,7 +68,7 @@ task follow_the_game {
 }
 
 fn get_ready() {
-  @whereabouts = :on_course
+  @visit = none
   @playback = none
   @in_hand = disc_for(@game)
   @release = release_for(@game)
@@ -95,7 +101,7 @@ pub fn set_release(aim: Int? = none, power: Int? = none, tilt: Int? = none) {
 pub fn throw() {
   move: Move = if @is_on_meadow { :try_out(@in_hand, @release) } else { :throw(@in_hand, @release) }
   if not @can_throw or not make(move) { return }
-  if @is_on_meadow { @whereabouts = :has_tried }
+  if @is_on_meadow { @visit = :has_tried }
   @playback = saved_game.sitting.latest_flight().map(flight => Playback { flight })
   sound.play_release()
 }
@@ -134,7 +140,7 @@ pub fn go_to_meadow(disc: DiscId) {
   claim identical(saved_game.sitting, old saved_game.sitting)
 
   if @is_flying or @game.tries_left == 0 { return }
-  @whereabouts = :about_to_try
+  @visit = :about_to_try
   @in_hand = disc
   @release = Release { power: 80 }
 }

@@ -1,29 +1,28 @@
 // The whole picture, painted from the back to the front.
 import browser
 import ../rules/geometry { Vector, at }
-import ../rules/hole { Hole }
 import ../rules/tree { Tree }
+import ../rules/venue { Venue }
 import ./basket { paint_basket, paint_pin }
 import ./brush { Brush }
 import ./camera { Camera, Lens }
 import ./flying { paint_bump, paint_disc, paint_trail }
 import ./ground { paint_ground }
-import ./meadow { markers, paint_marker, paint_meadow, tree_line }
+import ./meadow { Marker, markers, paint_marker, paint_meadow, tree_line }
 import ./playback { Playback }
 import ./player { Stance, paint_aim, paint_player, paint_tracing }
 import ./sky { paint_sky }
 import ./trees { paint_tree }
 
 // There's no playback while the player is aiming.
-pub data Scene {
-  hole: read Hole,
-  stance: Stance,
-  tracing: List<Vector>,
-  playback: Playback?,
-  is_meadow: Bool = false,
-}
+pub data Scene { venue: Venue, stance: Stance, tracing: List<Vector>, playback: Playback? }
 
-type Figure = tree(index: Int) | marker(index: Int) | basket | player | disc
+// Something that's off the ground, and so can hide what's behind it.
+type Figure = tree(Tree) | marker(Marker) | basket(Vector) | player | disc
+data Landmark { place: Vector, figure: Figure }
+
+const meadow_landmarks: List<Landmark> =
+  markers.map(marker => Landmark { place: marker.place, figure: :marker(marker) })
 
 // The camera follows a disc without turning after it, and hangs back toward the line of aim, so
 // that the curve stays plain to see.
@@ -41,37 +40,40 @@ pub fn Scene.paint(self, brush: Brush) {
   brush.pen.line_cap = :round
   brush.pen.line_join = :round
   paint_sky(brush)
-  if @is_meadow { paint_meadow(brush) } else { paint_ground(brush, @hole) }
+  match @venue {
+    :hole(hole, _) => {
+      basket = hole.basket.vector()
+      paint_ground(brush, hole)
+      @paint_throw_among(brush, hole.trees, [Landmark { place: basket, figure: :basket(basket) }])
+      paint_pin(brush, basket)
+    }
+    :meadow => {
+      paint_meadow(brush)
+      @paint_throw_among(brush, tree_line, meadow_landmarks)
+    }
+  }
+}
+
+fn Scene.paint_throw_among(self, brush: Brush, trees: [Tree], landmarks: [Landmark]) {
   if @playback is none { paint_aim(brush, @stance) }
   paint_tracing(brush, @tracing, @stance.color)
-  for figure in @figures_from_back(brush.lens) { @paint_figure(brush, figure) }
+  for figure in @figures_from_back(brush.lens, trees, landmarks) { @paint_figure(brush, figure) }
 
   // The trail goes over the trees, so that a disc can be followed behind them.
   if @playback is some(playback) {
     paint_trail(brush, playback.path_so_far(), @stance.color)
     for bump in playback.bumps() { paint_bump(brush, bump) }
   }
-
-  if not @is_meadow { paint_pin(brush, @hole.basket.vector()) }
 }
 
-fn Scene.trees(self) -> [Tree] {
-  if @is_meadow { tree_line } else { @hole.trees }
-}
-
-fn Scene.figures_from_back(self, lens: Lens) -> List<Figure> {
+fn Scene.figures_from_back(self, lens: Lens, trees: [Tree], landmarks: [Landmark]) -> List<Figure> {
   var figures = List<(F64, Figure)>()
   if @playback is some(playback) { figures.push((lens.depth(playback.pose().place), :disc)) }
-  if @is_meadow {
-    for index, marker in markers { figures.push((lens.depth(marker.place), :marker(index))) }
-  } else {
-    figures.push((lens.depth(@hole.basket.vector()), :basket))
-  }
-
+  for landmark in landmarks { figures.push((lens.depth(landmark.place), landmark.figure)) }
   figures.push((lens.depth(@stance.place), :player))
-  for index, tree in @trees() {
+  for tree in trees {
     if lens.sees(tree.place, tree.crown_radius() + 0.5) {
-      figures.push((lens.depth(tree.place), :tree(index)))
+      figures.push((lens.depth(tree.place), :tree(tree)))
     }
   }
 
@@ -81,9 +83,9 @@ fn Scene.figures_from_back(self, lens: Lens) -> List<Figure> {
 
 fn Scene.paint_figure(self, brush: Brush, figure: Figure) {
   match figure {
-    :tree(index) => paint_tree(brush, @trees()[index])
-    :marker(index) => paint_marker(brush, markers[index])
-    :basket => paint_basket(brush, @hole.basket.vector())
+    :tree(tree) => paint_tree(brush, tree)
+    :marker(marker) => paint_marker(brush, marker)
+    :basket(place) => paint_basket(brush, place)
     :player => paint_player(brush, @stance, has_thrown: @playback is not none)
     :disc => {
       playback = @playback else return

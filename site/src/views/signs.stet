@@ -35,25 +35,33 @@ pub view MeadowSign() {
   </header>
 }
 
-pub view Caption() {
+pub view HoleCaption() {
+  <Caption words={if session.can_throw { commentary(session.game) } else { "" }}/>
+}
+
+pub view MeadowCaption() {
+  live words: Text = match session.finished_try {
+    some(tried) => "{session.game.looks(tried.disc).name()}: {result_of(tried)}."
+    none => if session.can_throw { "A throw here costs a try, but no stroke." } else { "" }
+  }
+
+  <Caption words={@words}>
+    <button class="back" autofocus={not session.can_throw} on.click={session.leave_meadow()}>
+      "Back to the lost box"
+    </button>
+  </Caption>
+}
+
+// A drag takes the place of the words, and a flight takes the place of any button.
+view Caption(words: Str, children: view()) {
   <div class="caption">
     <p role="status">
-      if sling.is_taut {
-        "Let go to throw at {session.release.power}%."
-      } else if session.landed is some(tried) {
-        "{session.game.looks(tried.disc).name()}: {result_of(tried)}."
-      } else if session.can_throw and session.is_on_meadow {
-        "A throw here costs a try, but no stroke."
-      } else if session.can_throw {
-        {commentary(session.game)}
-      }
+      if sling.is_taut { "Let go to throw at {session.release.power}%." } else { {words} }
     </p>
     if session.is_flying {
       <button on.click={session.finish_flight()}>"Skip ahead"</button>
-    } else if session.is_on_meadow {
-      <button class="back" autofocus={not session.can_throw} on.click={session.leave_meadow()}>
-        "Back to the lost box"
-      </button>
+    } else {
+      children()
     }
   </div>
 }

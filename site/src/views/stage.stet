@@ -1,6 +1,6 @@
 // The canvas, and the loop that keeps it moving.
 import browser
-import ../rules/hole { Hole, hole_number }
+import ../rules/hole { hole_number }
 import ../save/saved_game
 import ../scene/brush { Brush, Pen }
 import ../scene/camera { Camera, Lens }
@@ -33,7 +33,7 @@ fn animate(canvas: HTMLCanvasElement) {
   await saved_game.wait_until_open()
 
   // Each hole opens with the camera coming down from above the trees.
-  var camera = Camera { ..scene_on(session.ground).best_camera(), setback: 40.0, height: 24.0 }
+  var camera = Camera { ..current_scene().best_camera(), setback: 40.0, height: 24.0 }
   var last_frame = await Window.next_frame()
   loop {
     now = await Window.next_frame()
@@ -43,7 +43,7 @@ fn animate(canvas: HTMLCanvasElement) {
     last_frame = now
     session.pass_time(seconds)
 
-    scene = scene_on(session.ground)
+    scene = current_scene()
     camera = camera.following(scene.best_camera(), seconds)
     light = light_on(hole_number(session.game.hole_index))
     scene.paint(Brush { pen, lens: fit_lens(canvas, pen, camera), light, time: now / 1000.0 })
@@ -61,8 +61,8 @@ fn fit_lens(canvas: HTMLCanvasElement, pen: Pen, camera: Camera) -> Lens {
   Lens(camera, width, height)
 }
 
-fn scene_on(hole: Hole) -> Scene {
-  playback = if session.landed is some(flight) {
+fn current_scene() -> Scene {
+  playback = if session.flight_at_rest is some(flight) {
     Playback.finished(flight)
   } else {
     session.playback
@@ -71,9 +71,9 @@ fn scene_on(hole: Hole) -> Scene {
   color: Text = session.game.looks(session.in_hand).plastic.color
   (lie, heading) = match playback {
     some(shown) => (shown.flight.start(), shown.flight.heading)
-    none => (session.lie, session.heading)
+    none => (session.venue.lie(), session.heading)
   }
 
   stance = Stance { place: lie.vector(), heading, release: session.release, color }
-  Scene { hole, stance, tracing: session.traced_path, playback, is_meadow: session.is_on_meadow }
+  Scene { venue: session.venue, stance, tracing: session.traced_path, playback }
 }

@@ -4,8 +4,8 @@ import test_tabs { BrowserTab, TestColor, css, wait }
 import ../helpers { canvas, open_box_after, open_game, throw }
 import ../rules/game { Game }
 import ../rules/geometry { Vector, at, to_meters, toward }
+import ../rules/hole { Hole, tee }
 import ../rules/journal { Move }
-import ../rules/meadow { meadow }
 import ../rules/physics { Release }
 import ../rules/positions { birdie, game_after, on_tee }
 import ../rules/water { is_wet }
@@ -19,7 +19,7 @@ const settling_time = 3s
 fn camera_for(game: Game) -> Camera {
   heading = game.hole.to_basket(game.lie).heading()
   stance = Stance { place: game.lie.vector(), heading, release: Release { power: 1 }, color: "" }
-  Scene { hole: game.hole, stance, tracing: [], playback: none }.best_camera()
+  Scene { venue: :hole(game.hole, game.lie), stance, tracing: [], playback: none }.best_camera()
 }
 
 fn lens_of(tab: BrowserTab, camera: Camera) -> Lens {
@@ -122,7 +122,7 @@ test "the disc and its trail are painted along the flight that goes in the noteb
   for i in 10..flight.path.size by 10 {
     wait(250ms)
     playback = Playback { flight, seconds: F64(i) / 40.0 }
-    scene = Scene { hole: game.hole, stance, tracing: [], playback }
+    scene = Scene { venue: :hole(game.hole, tee), stance, tracing: [], playback }
     camera = camera.following(scene.best_camera(), 0.25)
     lens = lens_of(tab, camera)
 
@@ -168,7 +168,7 @@ test "the meadow shows a try where it came to rest, short of the ring that's 50 
   wait(settling_time)
 
   stance = Stance { place: at(0.0, 0.0), heading: 0.0, release: flight.release, color: "" }
-  scene = Scene { hole: meadow, stance, tracing: [], playback: Playback.finished(flight) }
+  scene = Scene { venue: :meadow, stance, tracing: [], playback: Playback.finished(flight) }
   lens = lens_of(tab, scene.best_camera())
   expect color_of(tab, lens, flight.end().spot.vector() + at(0.25, 0.0), height: 0.05) == cherry
   is_chalk = [49.0, 50.0, 51.0].map(meters => color_of(tab, lens, toward(0.03) * meters).b > 200)
