@@ -133,12 +133,15 @@ pub fn Game.is_mulligan_spent(self) -> Bool { @taken_back is not none }
 
 fn Game.last_flight(self) -> Flight { @notebook[@notebook.size - 1] }
 
+fn Game.is_mid_hole(self) -> Bool { @strokes > 0 and not @is_trade_due() }
+
+pub fn Game.has_just_splashed(self) -> Bool {
+  @is_mid_hole() and is_wet(@hole.pools, @last_flight().end().spot)
+}
+
 // A throw into water always costs its penalty and is played on from the shore, so it has to stand.
 pub fn Game.can_take_mulligan(self) -> Bool {
-  not @is_mulligan_spent()
-    and not @is_trade_due()
-    and @strokes > 0
-    and not is_wet(@hole.pools, @last_flight().end().spot)
+  not @is_mulligan_spent() and @is_mid_hole() and not @has_just_splashed()
 }
 
 pub fn Game.throw(edit self, disc: DiscId, release: Release) {

@@ -1,9 +1,9 @@
 import ./caddie { hole_out }
-import ./journal { play }
+import ./journal { Move, play }
 import ./positions {
   birdie, birdie_drive, birdie_putt, game_after, par_with_a_splash, splash, straight_drive,
 }
-import ./words { commentary, result_of }
+import ./words { commentary, mulligan_status, result_of }
 
 test "a throw moves the lie, costs a stroke and goes in the notebook" {
   var game = Game(1)
@@ -58,6 +58,7 @@ test "a penalty comes just when the disc is seen to sink, with any disc on any h
           )
           expect game.strokes - before == if has_sunk { 2 } else { 1 }
           expect commentary(game).starts_with("Splash!") == has_sunk
+          expect (mulligan_status(game) == "1 left, not for water") == has_sunk
           if has_sunk { splash_count += 1 }
         }
       }
@@ -181,6 +182,12 @@ test "a throw into water stands, and taking back the next one leaves its penalty
   game.throw(0, Release { aim: -90, power: 30 })
   game.take_mulligan()
   expect game.strokes == 2 and game.lie == shore
+}
+
+test "a try is no splash, even if it ends where the hole has its pond" {
+  game = game_after(birdie + [Move.try_out(0, Release { aim: 34, power: 50 })])
+  expect is_wet(game.hole.pools, game.last_flight().end().spot)
+  expect mulligan_status(game) == "1 left this round"
 }
 
 test "a player who asks on every hole gets one mulligan a round, and saves none up" {

@@ -44,6 +44,8 @@ pub fn throw_to_retake(game: Game) -> Flight? {
   if game.taken_back == game.notebook.size - 1 { game.notebook.last() } else { none }
 }
 
+// The throws that count on the hole being played, or just finished, for its map. The notebook runs
+// on through every hole, and also has the tries and any throw that was taken back.
 pub fn flights_on_hole(game: Game) -> List<Flight> {
   spec standing = match game.taken_back {
     some(at) => game.notebook[..at] + game.notebook[at + 1..]
@@ -52,7 +54,6 @@ pub fn flights_on_hole(game: Game) -> List<Flight> {
 
   spec all = standing.filter(flight => not flight.is_try)
   claim result.size <= all.size and identical(result, all[all.size - result.size..])
-  claim every flight in result { not flight.is_try }
 
   if game.strokes == 0 { return [] }
   throws = match game.taken_back {
@@ -60,9 +61,11 @@ pub fn flights_on_hole(game: Game) -> List<Flight> {
     none => without_tries(game.notebook)
   }
 
+  // This hole began after the previous one's basket. The latest throw may be in this hole's own
+  // basket, so the search leaves it out.
   earlier = throws[..throws.size - 1]
-  last_basket = earlier.find_last_where(flight => flight.end().touch == :basket) else -1
-  throws[last_basket + 1..]
+  previous_basket = earlier.find_last_where(flight => flight.end().touch == :basket) else -1
+  throws[previous_basket + 1..]
 }
 
 fn without_tries(flights: [Flight]) -> List<Flight> { flights.filter(flight => not flight.is_try) }

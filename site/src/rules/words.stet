@@ -59,8 +59,7 @@ pub fn commentary(game: Game) -> Text {
 
 pub fn mulligan_status(game: Game) -> Str {
   if game.is_mulligan_spent() { return "Spent this round" }
-  has_splashed = game.strokes > 0 and game.notebook.last()?.end().touch == :water
-  if has_splashed { "1 left, not for water" } else { "1 left this round" }
+  if game.has_just_splashed() { "1 left, not for water" } else { "1 left this round" }
 }
 
 pub fn settings_of(release: Release) -> Text {
@@ -87,23 +86,23 @@ pub fn summary(flights: [Flight]) -> Text {
   "Longest: {meters_flown(longest)} m at {release.power}%{tilted}. {shape_of(longest)}"
 }
 
-// A tilted disc can roll left all the way and still end up to the right.
+// A tilted disc can roll left all the way and still end up to the right, so it has other words.
+table Wording | opening: Str         | banked: Str | faded: Str | leaned: Str {
+  flat        | "It"                 | "banked"    | "faded"    | "leaned"
+  tilted      | "From that tilt, it" | "rolled"    | "back"     | "rolled"
+}
+
 fn shape_of(flight: Flight) -> Text {
   (early, late) = rolls(flight) else return "It was stopped too soon to show its curve."
   (first, last) = (side(early), side(late))
-  if flight.release.tilt == 0 {
-    if first != last { return "It banked {first}, then faded {last}." }
-    if was_stopped(flight) { return "It leaned {last} until it was stopped." }
-    "It only leaned {last}."
+  words: Wording = if flight.release.tilt == 0 { :flat } else { :tilted }
+  curve = if first != last {
+    "{words.banked} {first}, then {words.faded} {last}"
+  } else if was_stopped(flight) {
+    "{words.leaned} {last} until it was stopped"
   } else {
-    if first != last {
-      return "From that tilt, it rolled {first}, then back {last}."
-    }
-
-    if was_stopped(flight) {
-      return "From that tilt, it rolled {last} until it was stopped."
-    }
-
-    "From that tilt, it only rolled {last}."
+    "only {words.leaned} {last}"
   }
+
+  "{words.opening} {curve}."
 }
