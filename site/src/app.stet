@@ -11,10 +11,11 @@ import ./save/slot
 import ./session
 import ./sling
 import ./sound
+import ./views/bag { Bag }
 import ./views/controls { Controls }
+import ./views/disc_page { DiscPage }
 import ./views/map { HoleMap }
 import ./views/mulligan { Mulligan }
-import ./views/notebook { Bag, OpenPage }
 import ./views/signs { HoleCaption, HoleSign, MeadowCaption, MeadowSign }
 import ./views/stage { Stage }
 import ./views/toolbar { Toolbar }
@@ -76,7 +77,7 @@ view Page() {
       <h1>"Discs from the Lost Box"</h1>
       <Toolbar/>
       <Bag/>
-      <OpenPage/>
+      <DiscPage/>
       <toasts.ToastList/>
     </div>
     <dialog.ConfirmDialog/>

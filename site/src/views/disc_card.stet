@@ -3,7 +3,8 @@ import ../rules/disc { DiscId }
 import ../rules/notes { flights_of }
 import ../rules/words { summary }
 import ../session
-import ./disc_page { Chart, DiscFace }
+import ./chart { Chart }
+import ./disc_face { DiscFace }
 
 // On a phone, a card that `can_spread` has a row to itself, with its words beside its chart.
 pub view DiscCard(disc: DiscId, can_spread: Bool = false) {

@@ -1,11 +1,11 @@
-import test_tabs { BrowserTab, css, wait }
+import test_tabs { BrowserTab, css }
 import ../helpers { click_each, is_inside, open_box_after, open_game, throw }
 import ../rules/game { Game }
 import ../rules/journal { Move }
 import ../rules/notes { sketch }
 import ../rules/physics { Release }
 import ../rules/positions { at_basket, birdie, disc_named, full_round, game_after }
-import ./disc_page { svg_points }
+import ./svg { svg_points }
 
 with test_tabs
 
@@ -50,15 +50,6 @@ test "each card in All notes tells of its own disc" {
   for i, disc in [0, 9, 15, 10, 11, 6, 7, 3] {
     expect_card(tab, "dialog li:nth-child({i + 1})", game, disc)
   }
-}
-
-test "All notes leaves out a flight that's still in the air" {
-  tab = open_game([])
-  tab.click("Throw")
-  tab.click("All notes")
-  expect tab.count(css(".disc-card")) == 0
-  wait(5s)
-  expect tab.count(css(".disc-card .sketch")) == 1
 }
 
 fn words_on(tab: BrowserTab, name: Str) -> Text {

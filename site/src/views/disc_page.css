@@ -1,43 +1,21 @@
-.face {
-  display: grid;
-  flex: none;
-  place-items: center;
-  width: var(--face, 3.4rem);
-  aspect-ratio: 1;
-  border-radius: 50%;
-  background-image:
-    radial-gradient(closest-side, transparent 70%, #0002 73%, #fff5 78%, transparent 86%, #0003),
-    linear-gradient(140deg, #fff5, transparent 55%);
-  box-shadow: 0 2px 3px #0004;
-  color: #20242cd0;
-}
+.page { display: grid; gap: 0.55rem; }
+h2 { margin: 0; font-size: 1.2rem; }
+p { margin: 0; font-size: 0.9rem; }
+hgroup p { color: var(--pencil); font-style: italic; }
+small { color: var(--pencil); }
+ol { max-height: 11.5rem; margin: 0; padding: 0; overflow-y: auto; list-style: none; }
+li { margin: 0; border-top: 1px solid var(--rule); }
 
-.face :global(svg) { width: 46%; height: auto; rotate: -12deg; }
-
-.chart {
-  display: block;
+li button {
+  display: flex;
+  justify-content: space-between;
+  gap: 0.5rem;
   width: 100%;
-  border: 1px solid var(--rule);
-  border-radius: 0.5rem;
-  background: radial-gradient(#d9d2bb 0.7px, transparent 1px) center / 12px 12px #fffdf5;
-  fill: var(--ink);
+  padding: 0.35rem 0.4rem;
+  border-radius: 0;
+  font-size: 0.85rem;
 }
 
-.ring { fill: none; stroke: #b9b49c; stroke-width: 0.35; stroke-dasharray: 1.4 1.4; }
-
-text {
-  fill: var(--pencil);
-  stroke: #fffdf5;
-  stroke-width: 1.5;
-  paint-order: stroke;
-  font-size: var(--chart-text, 5px);
-  text-anchor: middle;
-}
-
-.unknown { fill: #c9c1a6; font: italic 30px var(--font-heading); }
-.sketch { stroke-linecap: round; stroke-linejoin: round; --line: 0.8px; }
-.sketch.marked { --line: 1.5px; }
-.sketch polyline { fill: none; stroke-width: var(--line); }
-.sketch .ink { stroke: var(--ink); stroke-width: calc(var(--line) + 0.7px); }
-.sketch circle { stroke: var(--ink); stroke-width: 0.45; }
-.sketch path { stroke: var(--ink); stroke-width: 0.9; }
+li em { margin-right: auto; background: #dbe8c8; color: var(--forest); font-style: normal; }
+li button:hover { background: #0000000a; }
+li button.traced { background: #ffe79a; }

@@ -7,7 +7,7 @@ import ../rules/notes { flights_on_hole, meters_flown, tracing }
 import ../rules/physics { Aim, Frame, launch_heading }
 import ../session
 import ../sling
-import ./disc_page { svg_points }
+import ./svg { svg_points }
 
 const margin = 9.0
 

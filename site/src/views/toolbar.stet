@@ -1,10 +1,8 @@
 // The buttons under the title, and what they open.
 import icons { Icon }
-import ../rules/notes { discs_thrown }
-import ../rules/disc { disc_count }
 import ../session
 import ../sound
-import ./disc_card { DiscCard }
+import ./all_notes { AllNotes }
 import ./help { Help }
 import ./leaf { Leaf }
 import ./scorecard { Scorecard }
@@ -42,18 +40,4 @@ pub view Toolbar() {
       <Help on.start_over={close()}/>
     </Leaf>
   }
-}
-
-view AllNotes() {
-  live discs = discs_thrown(session.game.notebook)
-
-  <p>"You've thrown {@discs.size} of the box's {disc_count} discs."</p>
-  <ul>
-    for disc in @discs {
-      <li>
-        <DiscCard disc={disc}/>
-        if session.game.bag.has(disc) { <span class="badge primary">"In your bag"</span> }
-      </li>
-    }
-  </ul>
 }
