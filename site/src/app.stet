@@ -14,7 +14,7 @@ import ./sound
 import ./views/bag { Bag }
 import ./views/controls { Controls }
 import ./views/disc_page { DiscPage }
-import ./views/map { HoleMap }
+import ./views/hole_map { HoleMap }
 import ./views/mulligan { Mulligan }
 import ./views/signs { HoleCaption, HoleSign, MeadowCaption, MeadowSign }
 import ./views/stage { Stage }

@@ -6,7 +6,7 @@ import ../rules/notes { flights_of, flights_to_compare }
 import ../rules/physics { Aim }
 import ../rules/words { sideways }
 import ../session
-import ./map { ScoutingMap }
+import ./scouting_map { ScoutingMap }
 
 pub view NextHole(given: DiscId?, taken: DiscId?, edit aim: Aim) {
   live hole = session.game.next_hole()
