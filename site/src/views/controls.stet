@@ -1,6 +1,7 @@
 // The sliders that set up a throw, and the button that makes it.
 import ../rules/words { sideways }
 import ../session
+import ./dial { Dial }
 
 pub view Controls() {
   live release = session.release
@@ -13,6 +14,7 @@ pub view Controls() {
       high={90}
       level={@release.aim}
       reading={sideways(@release.aim, "°", @unturned)}
+      is_disabled={not session.can_throw}
       on.set={session.set_release(aim: value)}
     />
     <Dial
@@ -21,6 +23,7 @@ pub view Controls() {
       high={100}
       level={@release.power}
       reading="{@release.power}%"
+      is_disabled={not session.can_throw}
       on.set={session.set_release(power: value)}
     />
     <Dial
@@ -29,26 +32,9 @@ pub view Controls() {
       high={40}
       level={@release.tilt}
       reading={sideways(@release.tilt, "°", "flat")}
+      is_disabled={not session.can_throw}
       on.set={session.set_release(tilt: value)}
     />
     <button id="throw" disabled={not session.can_throw} on.click={session.throw()}>"Throw"</button>
   </section>
-}
-
-view Dial(name: Str, low: Int, high: Int, level: Int, reading: Str, on.set: Int) {
-  <div class="dial">
-    <span>{name}</span>
-    <b>{reading}</b>
-    <input
-      type="range"
-      aria-label={name}
-      aria-valuetext={reading}
-      min={low}
-      max={high}
-      value={level}
-      disabled={not session.can_throw}
-      on.input={on.set(value)}
-      on.keydown={if event.key.starts_with("Arrow") { event.stop_propagation() }}
-    />
-  </div>
 }

@@ -11,10 +11,6 @@
 h3 { margin: 0; font-size: 1.05rem; }
 p { margin: 0; color: var(--moss); }
 
-.swing { display: grid; grid-template-columns: auto 1fr; gap: 0.2rem; color: var(--moss); }
-.swing b { color: var(--paper); text-align: right; }
-input { grid-column: span 2; width: 100%; min-width: 0; accent-color: var(--gold); --primary-text: var(--gold); }
-
 ul { min-height: 2lh; margin: 0; padding: 0; font-size: 0.85rem; list-style: none; }
 li { display: flex; align-items: center; gap: 0.45rem; margin: 0; }
 .swatch { width: 1.1rem; height: 0.3rem; border-radius: 1rem; }

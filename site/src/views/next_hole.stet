@@ -6,12 +6,12 @@ import ../rules/notes { flights_of, flights_to_compare }
 import ../rules/physics { Aim }
 import ../rules/words { sideways }
 import ../session
+import ./dial { Dial }
 import ./scouting_map { ScoutingMap }
 
 pub view NextHole(given: DiscId?, taken: DiscId?, edit aim: Aim) {
   live hole = session.game.next_hole()
   live flights = flights_to_compare(session.game.notebook, given, taken)
-  live reading = sideways(@aim, "°", "at the basket")
 
   <section class="next-hole dark" aria-label="The next hole">
     <hgroup>
@@ -19,18 +19,15 @@ pub view NextHole(given: DiscId?, taken: DiscId?, edit aim: Aim) {
       <p>"Par {@hole.par}, {rounded(@hole.to_basket(tee).length())} m"</p>
     </hgroup>
     <ScoutingMap hole={@hole} flights={@flights} aim={edit @aim}/>
-    <div class="swing">
-      <span>"Swing the aim"</span>
-      <b>{@reading}</b>
-      <input
-        type="range"
-        aria-label="Swing the aim"
-        aria-valuetext={@reading}
-        min="-90"
-        max="90"
-        value={edit @aim}
-      />
-    </div>
+    <Dial
+      class="swing"
+      name="Swing the aim"
+      low={-90}
+      high={90}
+      level={@aim}
+      reading={sideways(@aim, "°", "at the basket")}
+      on.set={@aim = value}
+    />
     <ul>
       for picked in [given, taken].filter_map(disc => disc) {
         looks = session.game.looks(picked)
