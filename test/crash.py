@@ -234,10 +234,13 @@ def a_browser_that_refuses_storage_plays_on_and_says_so(profile):
     with Browser(profile) as browser:
         browser.call("Page.addScriptToEvaluateOnNewDocument", source=NO_STORAGE)
         browser.open_game()
+
+        # The first visit's save is only tried once the game is open.
         browser.wait_for_words("couldn't be saved")
         browser.press(" ", "Space")
         browser.press("Escape", "Escape")
         expect(lambda: browser.texts(".page li b"), ["70%, flat"])
+        browser.wait_for_words("couldn't be saved")
 
 
 def starting_over_waits_for_the_disk(profile):

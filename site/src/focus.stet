@@ -1,8 +1,8 @@
 // Space belongs to the game, and a button only borrows it while it has the keyboard's focus.
 //
-// The page's outermost element hears every key and press, so a new button needs nothing of its own.
-// The exception is one that sets up a throw, as Mulligan, Try and Trade do. It calls `give_back`,
-// so that the next Space makes that throw, however the button was pressed.
+// `Page` passes every key and press to this file, so a new button needs nothing of its own. The
+// exception is one that sets up a throw, as Mulligan, Try and Trade do. It calls `give_back`, so
+// that the next Space makes that throw, however the button was pressed.
 import browser
 import ./session
 
@@ -23,14 +23,15 @@ pub fn is_borrowed(event: KeyEvent) -> Bool {
 }
 
 // The mouse never lends Space to a button, or Space would finish a press that was given up. While
-// there's no throw to make, the focus is left alone, since it may be on the button that leads on.
+// there's no throw to make, the focus is left alone, since it may be on the player's next step,
+// such as "Open the lost box".
 pub fn hear_press(event: PointerEvent) {
   if not is_on(event.handle, "button") { return }
   event.prevent_default()
   if session.can_throw { give_back() }
 }
 
-// None of the notebook's buttons leads on, so a click there gives Space back at any time. A button
+// That step is never in the notebook, so a click there gives Space back at any time. A button
 // that's pressed by a key has no clicks to count, and keeps the focus.
 pub fn hear_notebook_click(event: PointerEvent) {
   if event.click_count > 0 { give_back() }

@@ -41,7 +41,9 @@ pub view BaseMap(hole: Hole, lie: Vector, extent: Extent, children: view(), ...s
   </svg>
 }
 
-pub view AimLine(from: Vector, to: Vector) { <polyline class="aim" points={svg_points([from, to])}/> }
+pub view AimLine(from: Vector, to: Vector) {
+  <polyline class="aim" points={svg_points([from, to])}/>
+}
 
 view Land(hole: Hole) {
   <polyline class="fairway" stroke-width={hole.half_width * 2.0} points={svg_points(hole.fairway)}/>

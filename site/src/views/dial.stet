@@ -1,5 +1,14 @@
 // A slider, with its name and its reading. It keeps the arrow keys while it has the focus.
-pub view Dial(name: Str, low: Int, high: Int, level: Int, reading: Str, is_disabled: Bool = false, on.set: Int, ...div) {
+pub view Dial(
+  name: Str,
+  low: Int,
+  high: Int,
+  level: Int,
+  reading: Str,
+  is_disabled: Bool = false,
+  on.set: Int,
+  ...div,
+) {
   <div class="dial" ...>
     <span>{name}</span>
     <b>{reading}</b>
