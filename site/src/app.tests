@@ -1,5 +1,5 @@
 import test_tabs { css, open_tab, wait }
-import ./helpers { canvas, open_game, sign, throw }
+import ./helpers { canvas, open_game, open_save, sign, throw }
 import ./rules/positions { birdie, on_tee }
 
 with test_tabs
@@ -10,6 +10,14 @@ test "the first hole has sky above and grass below" {
   sky = tab.color_at(canvas, 560.0, 5.0)
   grass = tab.color_at(canvas, 400.0, 450.0)
   expect sky.b > sky.r and grass.g > grass.r > grass.b
+}
+
+test "README.md's first throw goes as it says, with any box" {
+  tab = open_save(`{"seed":` + each("0", "7", "999999999") + `,"moves":[]}`)
+  expect tab.texts(css(".sign h2")) == ["Hole 1 First Light"] and sign(tab) == ["3", "0", "56 m"]
+  tab.press("space")
+  wait(8s)
+  expect tab.count(css(".sketch")) == 1 and tab.texts(css(".page li b")) == ["70%, flat"]
 }
 
 test "a throw counts only once it has landed, and the controls wait for it" {
